@@ -1,0 +1,91 @@
+// Reads the CSV file that lists a region's hops.
+import csv
+import ./channels { Megahertz }
+import ./geometry { Height, Latitude, Longitude, Position }
+import ./hops { Dbm, End, Hop, Name, NoiseFigure, Station, Transmitter }
+
+data Row {
+  hop: Name,
+  bandwidth_mhz: Megahertz,
+  noise_figure_db: NoiseFigure,
+  a_site: Name,
+  a_latitude: Latitude,
+  a_longitude: Longitude,
+  a_height_m: Height,
+  a_antenna: Name,
+  a_frequency_mhz: Megahertz?,
+  a_power_dbm: Dbm?,
+  b_site: Name,
+  b_latitude: Latitude,
+  b_longitude: Longitude,
+  b_height_m: Height,
+  b_antenna: Name,
+  b_frequency_mhz: Megahertz?,
+  b_power_dbm: Dbm?,
+}
+
+Row is csv.Csv
+
+pub table Problem    | message: Str {
+  repeated_id        | "an earlier hop has the same name"
+  same_site          | "both ends have the same site name"
+  same_position      | "both ends are in the same place"
+  half_a_transmitter | "an end needs both a frequency and a power, or neither"
+  no_transmitter     | "neither end has a transmitter"
+}
+
+pub data InvalidHop { line: Int, problem: Problem }
+
+InvalidHop is Shown {
+  fn text(self) -> Text { "line {@line}: {@problem.message}" }
+}
+
+// Refuses the whole file if any row is wrong, since a hop that was left out could be an interferer.
+pub fn parse(text: Str) -> List<Hop> {
+  options = csv.RecordOptions { trim_cells: true }
+  var reader = csv.named_reader(text, ','), ids = Set<Text>(), all = List<Hop>()
+  while reader.next() {
+    if reader.row.all(cell => cell.is_blank()) { continue }
+    row = reader.decode<Row>(options)
+    if ids.has(row.hop) { fail InvalidHop { line: reader.line, problem: :repeated_id } }
+    ids.add(row.hop)
+    all.push(row.to_hop() catch problem { fail InvalidHop { line: reader.line, problem } })
+  }
+
+  // Only decoding checks the header, and the wrong file mustn't pass for a region with no hops.
+  if all.is_empty() { _ = csv.decode<Row>(text, ',', options) }
+  all
+}
+
+fn Row.to_hop(self) -> Hop {
+  a = End {
+    station: Station {
+      site: @a_site,
+      position: Position(@a_latitude, @a_longitude, @a_height_m),
+      model: @a_antenna,
+    },
+    transmitter: transmitter(@a_frequency_mhz, @a_power_dbm),
+  }
+
+  b = End {
+    station: Station {
+      site: @b_site,
+      position: Position(@b_latitude, @b_longitude, @b_height_m),
+      model: @b_antenna,
+    },
+    transmitter: transmitter(@b_frequency_mhz, @b_power_dbm),
+  }
+
+  if a.station.site == b.station.site { fail Problem.same_site }
+  if a.station.position == b.station.position { fail Problem.same_position }
+  if a.transmitter is none and b.transmitter is none { fail Problem.no_transmitter }
+  Hop { id: @hop, a, b, bandwidth: @bandwidth_mhz, noise_figure_db: @noise_figure_db }
+}
+
+fn transmitter(frequency_mhz: Megahertz?, power: Dbm?) -> Transmitter? {
+  match (frequency_mhz, power) {
+    (some(frequency), some(power_dbm)) => Transmitter { frequency, power_dbm }
+    (none, none) => none
+    else => fail Problem.half_a_transmitter
+  }
+}

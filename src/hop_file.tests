@@ -1,0 +1,70 @@
+import ./samples { header, hop_csv }
+
+const valid = "H1,28,4,Mill,50,8,120,dish,7100,20,Farm,50.1,8,140,horn,7300,23"
+
+fn refusal(text: Str) -> Text {
+  _ = parse(text) catch e { return "{e}" }
+  "accepted"
+}
+
+fn refusal_after(before: Str, after: Str) -> Text {
+  refusal(hop_csv([valid.replace(before, after)]))
+}
+
+test "each column goes to its end of the hop" {
+  expect parse(hop_csv([valid])) == [
+    Hop {
+      id: "H1",
+      a: End {
+        station: Station { site: "Mill", position: Position(50.0, 8.0, 120.0), model: "dish" },
+        transmitter: Transmitter { frequency: 7100, power_dbm: 20.0 },
+      },
+      b: End {
+        station: Station { site: "Farm", position: Position(50.1, 8.0, 140.0), model: "horn" },
+        transmitter: Transmitter { frequency: 7300, power_dbm: 23.0 },
+      },
+      bandwidth: 28,
+      noise_figure_db: 4.0,
+    },
+  ]
+}
+
+test "a spreadsheet's line endings, spaces, blank rows and other columns are accepted" {
+  text =
+    "\u{feff}{header},\"licensed\nto\"\r\n{valid.replace(",", " , ")},Acme\r\n{",".repeat(17)}\r\n"
+  expect parse(text) == parse(hop_csv([valid]))
+}
+
+test "an end with no frequency and no power only receives" {
+  expect parse(hop_csv([valid.replace("7300,23", ",")]))[0].b.transmitter is none
+}
+
+test "a hop that makes no sense is refused, with its line" {
+  expect refusal(hop_csv([valid, valid])) == "line 3: an earlier hop has the same name"
+  expect refusal_after("Farm", "Mill") == "line 2: both ends have the same site name"
+  expect refusal_after("50.1,8,140", "50,8,120") == "line 2: both ends are in the same place"
+  expect refusal_after("7100", "")
+    == "line 2: an end needs both a frequency and a power, or neither"
+  expect refusal(hop_csv([valid.replace("7100,20", ",").replace("7300,23", ",")]))
+    == "line 2: neither end has a transmitter"
+}
+
+test "a cell that's out of range is refused, with its column" {
+  expect refusal_after("50.1", "90.1") == "b_latitude: must be from -90 to 90, on line 2"
+  expect refusal_after("50.1", "NaN") == "b_latitude: must be from -90 to 90, on line 2"
+  expect refusal_after("7100", "0")
+    == "a_frequency_mhz: must be above 0 and at most 3000000, on line 2"
+  expect refusal_after("horn", " ") == "b_antenna: can't be blank, on line 2"
+}
+
+test "the header is checked even if there are no hops" {
+  expect refusal(hop_csv([])) == "accepted"
+  expect refusal("hop\n") == "bandwidth_mhz: there's no column with this name, on line 1"
+  expect refusal("") == "hop: there's no column with this name, on line 1"
+}
+
+test "a damaged file is read or refused, and never panics" (position: u16, new_byte: u8) {
+  var bytes = hop_csv([valid, valid.replace("H1", "H2")]).into_bytes()
+  bytes[Int(position) % bytes.size] = new_byte
+  _ = refusal(bytes.utf8_lossy())
+}
