@@ -5,3 +5,10 @@ pub const header = "hop,bandwidth_mhz,noise_figure_db,"
   + "b_site,b_latitude,b_longitude,b_height_m,b_antenna,b_frequency_mhz,b_power_dbm"
 
 pub fn hop_csv(rows: [Str]) -> Text { "{header}\n{rows.join("\n")}\n" }
+
+// Its discrimination is easy to work out by hand: 3 dB a degree up to 10 degrees, and 60 dB
+// from 70.
+pub const dish = "GAIN 40\n0 0\n10 30\n70 60\n180 60\n"
+
+// Its discrimination is 1 dB for every 6 degrees.
+pub const horn = "GAIN 20\n0 0\n180 30\n"

@@ -1,0 +1,1 @@
+# files: legacy/antenna_pattern.py
