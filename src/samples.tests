@@ -1,4 +1,6 @@
 // Inputs that several modules' tests share.
+import ./hop_file
+import ./hops { Link }
 
 pub const header = "hop,bandwidth_mhz,noise_figure_db,"
   + "a_site,a_latitude,a_longitude,a_height_m,a_antenna,a_frequency_mhz,a_power_dbm,"
@@ -12,3 +14,7 @@ pub const dish = "GAIN 40\n0 0\n10 30\n70 60\n180 60\n"
 
 // Its discrimination is 1 dB for every 6 degrees.
 pub const horn = "GAIN 20\n0 0\n180 30\n"
+
+pub fn links_of(rows: [Str]) -> List<Link> {
+  hop_file.parse(hop_csv(rows)).flat_map(hop => hop.links())
+}

@@ -1,0 +1,55 @@
+// Which transmitters a receiver is screened against, and how much of each one's power reaches it.
+// In a pair, `source` is the link whose transmitter interferes, and `victim` is the link whose
+// receiver hears it.
+import math { pi }
+import ./geometry { OffAxisAngle, off_axis_angle }
+import ./hops { Link }
+import ./power { Power, decibels }
+
+const light_meters_per_second = 299_792_458.0
+
+// Returns the positions in `links` of the victim's interferers.
+pub fn interferers(victim: Link, links: [Link]) -> List<Size> {
+  // None is the hop's own, and none is on a separate channel.
+  claim every at in result {
+    at < links.size and links[at].hop != victim.hop and links[at].channel.overlaps(victim.channel)
+  }
+
+  // None is missed, and none is there twice.
+  claim every at, link in links {
+    if link.hop != victim.hop and link.channel.overlaps(victim.channel) { result.has(at) }
+  }
+
+  claim every i in 1..result.size { result[i - 1] < result[i] }
+
+  var found = List<Size>()
+  for at, link in links {
+    if link.channel.overlaps(victim.channel) and link.hop != victim.hop { found.push(at) }
+  }
+
+  found
+}
+
+// The straight line from the source's transmitter to the victim's receiver.
+pub data InterferencePath { meters: F64, transmit_angle: OffAxisAngle, receive_angle: OffAxisAngle }
+
+pub fn path(source: Link, victim: Link) -> InterferencePath {
+  transmitter = source.from.position
+  receiver = victim.to.position
+  InterferencePath {
+    meters: transmitter.meters_to(receiver),
+    transmit_angle: off_axis_angle(transmitter, aim: source.to.position, target: receiver),
+    receive_angle: off_axis_angle(receiver, aim: victim.from.position, target: transmitter),
+  }
+}
+
+// `gains_dbi` is the sum of the two antennas' gains along the path.
+pub fn received_power(source: Link, victim: Link, meters: F64, gains_dbi: F64) -> Power {
+  // The free-space formula fails at close range, where it would have more arrive than was sent.
+  loss_db = max(free_space_loss_db(meters, source.channel.hertz()) - gains_dbi, 0.0)
+  Power.of_dbm(source.power_dbm + decibels(source.channel.share_inside(victim.channel)) - loss_db)
+}
+
+fn free_space_loss_db(meters: F64, hertz: F64) -> F64 {
+  2.0 * decibels(4.0 * pi * meters * hertz / light_meters_per_second)
+}
