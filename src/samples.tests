@@ -1,4 +1,5 @@
 // Inputs that several modules' tests share.
+import system { FakeDisk }
 import ./hop_file
 import ./hops { Link }
 
@@ -17,4 +18,11 @@ pub const horn = "GAIN 20\n0 0\n180 30\n"
 
 pub fn links_of(rows: [Str]) -> List<Link> {
   hop_file.parse(hop_csv(rows)).flat_map(hop => hop.links())
+}
+
+pub fn disk_with_patterns() -> FakeDisk {
+  var disk = FakeDisk.new()
+  disk.files["patterns/dish.pat"] = copy dish.bytes
+  disk.files["patterns/horn.pat"] = copy horn.bytes
+  disk
 }
