@@ -1,0 +1,61 @@
+import system { FakeLog }
+import ./samples { disk_with_patterns, links_of }
+
+with Fs, Disk = disk_with_patterns(), Log = FakeLog.new()
+
+// The victim's receiver is at 0, 0 and points west. Its noise is -95.50 dBm.
+const victim_row = "V,28,4,West,0,-0.1,50,dish,7000,20,Hub,0,0,50,dish,,"
+
+// The transmitter is `degrees` north of the victim's receiver, and points away from it. From 0.1
+// degrees, that's 130.22 dB of path loss, -10 dBi from a horn and -20 dBi from the victim's dish.
+fn northern_row(id: Str, degrees: F64, model: Str, power_dbm: Int) -> Text {
+  "{id},28,4,Near,{degrees},0,50,{model},7000,{power_dbm},Far,{degrees + 0.001},0,50,horn,,"
+}
+
+fn victim_finding(others: [Text], allowed_db: AllowedDecibels = 1.0) -> Finding {
+  links = links_of([victim_row, others.join("\n")])
+  var antennas = Antennas.load("patterns", ["dish", "horn", "missing"])
+  screen(links, edit antennas, Limits { allowed_db, worst_count: 2 })[0]
+}
+
+test "a hop on its own is clear" {
+  finding = victim_finding([], allowed_db: 0.0)
+  expect finding.verdict is :clear and finding.judged_pairs == 0 and finding.degradation_db == 0.0
+}
+
+test "two interferers that are each allowed can be too much together" {
+  one = victim_finding([northern_row("A", 0.1, "horn", 57)])
+  expect one.interference.dbm().is_near(-103.22, 0.02)
+  expect one.degradation_db.is_near(0.68, 0.005) and one.verdict is :clear
+
+  two = victim_finding([northern_row("A", 0.1, "horn", 57), northern_row("B", 0.1, "horn", 57)])
+  expect two.interference.dbm().is_near(-100.21, 0.02)
+  expect two.degradation_db.is_near(1.27, 0.005) and two.verdict is :degraded
+}
+
+test "exactly the allowed degradation is clear" {
+  others = [northern_row("A", 0.1, "horn", 57)]
+  expect victim_finding(others, victim_finding(others).degradation_db).verdict is :clear
+}
+
+test "the worst contributors come first, and the rest still count" {
+  finding = victim_finding([
+    northern_row("Weak", 0.1, "horn", 50),
+    northern_row("Strong", 0.1, "horn", 60),
+    northern_row("Middling", 0.1, "horn", 55),
+  ])
+  expect finding.worst.map(contribution => contribution.source) == [2, 3]
+  expect finding.judged_pairs == 3 and finding.interference.dbm().is_near(-98.71, 0.02)
+}
+
+test "an unjudged pair keeps a receiver from being clear, but not from being degraded" {
+  unusable = northern_row("A", 0.1, "missing", 0)
+  quiet = victim_finding([unusable, northern_row("B", 0.1, "horn", 0)])
+  expect quiet.verdict is :unknown and quiet.judged_pairs == 1 and quiet.unjudged_pairs == 1
+  expect victim_finding([unusable, northern_row("B", 0.1, "horn", 70)]).verdict is :degraded
+}
+
+test "a transmitter in the receiver's own place is the worst case" {
+  finding = victim_finding([northern_row("A", 0.0, "horn", 10)])
+  expect finding.verdict is :degraded and finding.interference.milliwatts == 10.0
+}
