@@ -1,1 +1,84 @@
-fn main() -> u8 { 0 }
+// hop-screen HOPS PATTERNS [--allowed DB] [--worst N]
+import cli
+import io
+import system
+import ./antennas { Antennas }
+import ./hop_file
+import ./hops { Link }
+import ./report
+import ./screen { AllowedDecibels, Finding, Limits, WorstCount }
+
+// Screens every pair of hops in a region for interference.
+data Options {
+  hops: cli.File,                  // the CSV file of hops
+  patterns: cli.File,              // the folder that has a MODEL.pat for each antenna model
+  allowed: AllowedDecibels = 1.0,  // how far a receiver's threshold may degrade
+  worst: WorstCount = 3,           // how many contributors to name for each receiver
+}
+
+Options is cli.Cli {
+  hops as "HOPS", patterns as "PATTERNS", allowed as "--allowed DB", worst as "--worst N"
+}
+
+table Outcome | exit_code: u8 {
+  all_clear   | 0
+  degraded    | 1
+  bad_input   | 2
+  incomplete  | 3
+  output_lost | 4
+}
+
+type Failure { outcome: Outcome, message: Text }
+
+fn read_links(file: cli.File) -> List<Link> {
+  text = io.read_text(file.path()) catch e { fail Failure { outcome: :bad_input, message: "{e}" } }
+  all = hop_file.parse(text) catch e {
+    fail Failure { outcome: :bad_input, message: "{file.text()}: {e}" }
+  }
+
+  // Sorting keeps the order of the rows from changing a sum's rounding, or the order of a tie.
+  all.sorted_by(hop => hop.id[..]).flat_map(hop => hop.links())
+}
+
+fn load_antennas(folder: cli.File, links: [Link]) -> Antennas {
+  // The wrong folder is a mistake in the command, and not a region where every model is unusable.
+  _ = io.list_names(folder.path()) catch e { fail Failure { outcome: :bad_input, message: "{e}" } }
+
+  var models = Set<Text>()
+  for link in links { models.extend([link.from.model, link.to.model]) }
+  Antennas.load(folder.path(), models.keys())
+}
+
+fn outcome_of(findings: [Finding]) -> Outcome {
+  claim (result is :incomplete) == any finding in findings { finding.unjudged_pairs > 0 }
+  claim if result is :all_clear {
+    every finding in findings { finding.verdict is :clear }
+  }
+
+  if findings.any(finding => finding.unjudged_pairs > 0) { return :incomplete }
+  if findings.all(finding => finding.verdict is :clear) { :all_clear } else { :degraded }
+}
+
+fn run(options: Options) -> Outcome {
+  links = read_links(options.hops)
+  var models = load_antennas(options.patterns, links)
+  limits = Limits { allowed_db: options.allowed, worst_count: options.worst }
+  findings = screen.screen(links, edit models, limits)
+  io.write_stdout(report.text(links, findings, models.unusable, options.allowed)) catch e {
+    fail Failure { outcome: :output_lost, message: "the report is incomplete: {e}" }
+  }
+
+  outcome_of(findings)
+}
+
+fn main() -> u8 {
+  options = cli.read<Options>("hop-screen") catch e { return cli.report(e) }
+  outcome = run(options) catch failure {
+    return io.report(
+      failure.outcome.exit_code,
+      "hop-screen: {system.unquoted_line(failure.message)}",
+    )
+  }
+
+  outcome.exit_code
+}

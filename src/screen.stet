@@ -6,7 +6,9 @@ import ./power { Power, threshold_degradation_db }
 
 pub type AllowedDecibels = F64 where it >= 0.0 and it.is_finite(), "must be a number, 0 or more"
 
-pub data Limits { allowed_db: AllowedDecibels, worst_count: Size }
+pub type WorstCount = Int where it >= 1
+
+pub data Limits { allowed_db: AllowedDecibels, worst_count: WorstCount }
 
 // Here and in a Finding, a link is given by its position in the list that was screened.
 pub data Contribution { source: Size, path: InterferencePath, power: Power }
@@ -72,7 +74,7 @@ fn screen_receiver(
     unjudged_pairs,
     interference,
     degradation_db,
-    worst: copy judged.first_items(limits.worst_count),
+    worst: copy judged[..min(limits.worst_count, judged.size)],
   }
 }
 
