@@ -61,6 +61,8 @@ class AntennaPattern:
         if len(words) != 2 or words[0].upper() != "GAIN":
             self._fatal("expected GAIN and a number")
         self._gain = self._number(words[1])
+        if abs(self._gain) > 100.0:
+            self._fatal("the gain has to be from -100 to 100 dBi")
 
     def _read_table(self):
         if self._segments is not None:

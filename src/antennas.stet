@@ -1,7 +1,17 @@
 // The antenna models of one screen, each with its pattern or the reason that it has none.
+//
+// Python may crash in any call that consults a pattern. All of the screen's results are kept in
+// Stet, so only that one call is lost, and it's made again on reloaded patterns.
 import io
+import reopen
+import tasks
 import ./geometry { OffAxisAngle }
 import ./patterns { BoresightGain, Pattern }
+
+// One crash may have nothing to do with the pattern, as when the system kills the process. A second
+// in the same call, in a new process, is the pattern's fault.
+const tries = 2
+const keeps_failing = "its pattern failed again after reloading, and the log says why"
 
 type Antenna { pattern: Pattern, boresight_gain: BoresightGain }
 
@@ -31,8 +41,13 @@ pub fn Antennas.load(folder: Path, models: [Text]) -> Antennas {
 }
 
 fn Antennas.add(edit self, model: Str, contents: [u8]) {
-  pattern = Pattern.load("{model}.pat", contents)
-  boresight_gain = pattern.boresight_gain()
+  // A reload gets these same bytes, so a file that's edited overnight can't change a screen midway.
+  pattern = reopen.after_crash(() => Pattern.load("{model}.pat", contents))
+  boresight_gain = consult(model, () => pattern.boresight_gain()) else {
+    @set_aside(model, keeps_failing)
+    return
+  }
+
   @usable[model] = Antenna { pattern, boresight_gain }
 }
 
@@ -61,7 +76,25 @@ pub fn Antennas.gains(edit self, lookups: [Lookup]) -> List<F64?> {
 fn Antennas.model_gains(edit self, model: Str, angles: [OffAxisAngle]) -> List<F64>? {
   if @unusable.has(model) { return none }
   antenna = @usable.get(model) else panic("every model in the region was loaded")
-  antenna.gains(angles)
+  gains = consult(model, () => antenna.gains(angles))
+  if gains is none { @set_aside(model, keeps_failing) }
+  gains
+}
+
+// Returns none if every try crashes Python, or gets an answer that the port doesn't allow.
+fn consult<R: Copy + Owned>(model: Str, question: concurrent fn() -> R) -> R? {
+  for attempt in 0..tries {
+    if attempt > 0 {
+      Log.line("the pattern for {model} failed, so trying it again")
+    }
+
+    return tasks.isolated(question) catch stop {
+      if stop.reason is not :panic { panic("the screen was stopped, and not by a pattern") }
+      continue
+    }
+  }
+
+  none
 }
 
 fn Antenna.gains(self, angles: [OffAxisAngle]) -> List<F64> {

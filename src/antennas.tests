@@ -1,3 +1,4 @@
+import sim
 import system { FakeLog }
 import ./patterns { Patterns }
 import ./samples { disk_with_patterns }
@@ -23,4 +24,26 @@ test "a model with no file is set aside, and the others still answer" {
 test "a model's name can't lead out of the folder" {
   Fs.files["outside.pat"] = copy samples.dish.bytes
   expect Antennas.load("patterns", ["../outside"]).unusable.has("../outside")
+}
+
+// A bad answer panics just as a crash does. A real crash would end the test, so test/crashes.sh has
+// those.
+test "a bad answer is never used, and the call is made again" {
+  var antennas = Antennas.load("patterns", ["dish"])
+  sim.allow_panics(1)
+  bad_answers: List<List<F64>> = [[-0.001], [F64.nan()], [], [1.0, 2.0]]
+  Patterns.discrimination.answer_next(bad_answers[each(0..4)])
+  expect antennas.gains([at("dish", 5.0)]) == [25.0]
+  expect antennas.unusable.is_empty()
+}
+
+test "a pattern that fails twice running is set aside, and isn't consulted again" {
+  var antennas = Antennas.load("patterns", ["dish", "horn"])
+  sim.allow_panics(2)
+  for _ in 0..2 { Patterns.discrimination.answer_next([-1.0]) }
+  for _ in 0..2 {
+    expect antennas.gains([at("dish", 5.0), at("horn", 6.0)]) == [none, 19.0]
+  }
+
+  expect antennas.unusable.keys() == ["dish"]
 }

@@ -1,4 +1,6 @@
+import sim
 import system { FakeLog }
+import ./patterns { Patterns }
 import ./samples { disk_with_patterns, links_of }
 
 with Fs, Disk = disk_with_patterns(), Log = FakeLog.new()
@@ -58,4 +60,28 @@ test "an unjudged pair keeps a receiver from being clear, but not from being deg
 test "a transmitter in the receiver's own place is the worst case" {
   finding = victim_finding([northern_row("A", 0.0, "horn", 10)])
   expect finding.verdict is :degraded and finding.interference.milliwatts == 10.0
+}
+
+// Each receiver makes two calls. This has the first `good_calls` answer 50 dB, the next `bad_calls`
+// fail, and the `later_calls` answer 50 dB again.
+fn screen_with_failures(good_calls: Int, bad_calls: Int, later_calls: Int) -> List<Finding> {
+  links = links_of([victim_row, northern_row("A", 0.1, "dish", 20)])
+  var antennas = Antennas.load("patterns", ["dish", "horn"])
+  sim.allow_panics(bad_calls)
+  for _ in 0..good_calls { Patterns.discrimination.answer_next([50.0]) }
+  for _ in 0..bad_calls { Patterns.discrimination.answer_next([-1.0]) }
+  for _ in 0..later_calls { Patterns.discrimination.answer_next([50.0]) }
+  screen(links, edit antennas, Limits { allowed_db: 1.0, worst_count: 2 })
+}
+
+test "one failure, in any call, changes no finding" {
+  good_calls = each(0..4)
+  expect screen_with_failures(4, 0, 0) == screen_with_failures(good_calls, 1, 4 - good_calls)
+}
+
+test "pairs that were judged before their model was set aside are kept" {
+  undisturbed = screen_with_failures(4, 0, 0)
+  findings = screen_with_failures(2, 2, 0)
+  expect findings[0] == undisturbed[0] and findings[0].judged_pairs == 1
+  expect findings[1].verdict is :unknown
 }

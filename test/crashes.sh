@@ -1,0 +1,69 @@
+#!/bin/sh
+# Has malformed pattern files really crash Python in the middle of a screen.
+set -eu
+
+# First and Second are judged before the crash. Third needs the pattern that's under test,
+# and Yet and Zed come after it, so they need the reloaded patterns.
+cat > hops.csv <<'END'
+hop,bandwidth_mhz,noise_figure_db,a_site,a_latitude,a_longitude,a_height_m,a_antenna,a_frequency_mhz,a_power_dbm,b_site,b_latitude,b_longitude,b_height_m,b_antenna,b_frequency_mhz,b_power_dbm
+First,28,4,A,0,0,50,dish,7000,20,B,0,0.1,50,dish,,
+Second,28,4,C,0,0.2,50,dish,7000,20,D,0,0.3,50,dish,,
+Yet,28,4,A,0,0,50,dish,9000,20,B,0,0.1,50,dish,,
+Zed,28,4,C,0,0.2,50,dish,9000,20,D,0,0.3,50,dish,,
+END
+mkdir patterns
+printf 'GAIN 40\n0 0\n10 30\n180 60\n' > patterns/dish.pat
+
+fail() {
+  echo "$1"
+  cat out err
+  exit 1
+}
+
+expect_exit() {
+  code=0
+  "$PROGRAM" hops.csv patterns > out 2> err || code=$?
+  [ "$code" = "$1" ] || fail "expected exit code $1, but got $code"
+}
+
+# The report should begin as it does without the hops that use the bad pattern.
+expect_exit 1
+[ "$(grep -c ': degraded by' out)" = 2 ] || fail "expected two degraded receivers"
+grep -v '^Receivers:\|^Pairs:' out > expected
+cat >> expected <<'END'
+Not fully screened:
+  Third at F, 8000 MHz: 1 of 1 pair not judged
+
+Unusable antenna models:
+  odd: its pattern failed again after reloading, and the log says why
+
+Receivers: 2 degraded by more than 1 dB, 3 clear, 1 unknown
+Pairs: 5 judged, 1 not judged
+END
+cat >> hops.csv <<'END'
+Third,28,4,E,1,0,50,dish,8000,20,F,1,0.1,50,odd,,
+Witness,28,4,G,2,0,50,dish,8000,20,H,2,0.1,50,dish,,
+END
+
+expect_survived() {
+  printf "$1" > patterns/odd.pat
+  expect_exit 3
+  diff expected out
+  [ "$(grep -cF "odd.pat, $2" err)" = 2 ] || fail "expected two crashes that say: $2"
+}
+
+# These crash it when the table is first consulted.
+expect_survived 'GAIN 30\n0 0\n90 4O\n180 50\n' "line 3: '4O' isn't a number"
+expect_survived 'GAIN 30\n0 0\n90 nan\n180 50\n' "line 3: 'nan' isn't a number"
+expect_survived 'GAIN 30\n0 0\n90 -1\n180 50\n' "line 3: a discrimination can't be negative"
+expect_survived 'GAIN 30\n0 0\n90 40\n90 45\n180 50\n' "line 4: the angles have to rise"
+expect_survived 'GAIN 30\n0 0\n90\n' "line 3: expected an angle and a discrimination"
+expect_survived 'GAIN 30\n0 0\n90 40\n' "line 3: the table has to end at 180 degrees"
+expect_survived 'GAIN 30\n0 0\n360 40\n' "line 3: the table has to end at 180 degrees"
+expect_survived 'GAIN 30\n0 3\n180 50\n' "line 2: the table has to begin with 0 dB at 0 degrees"
+expect_survived 'GAIN 30\n' "line 1: the table has to begin with 0 dB at 0 degrees"
+
+# These crash it as the patterns are loaded.
+expect_survived '' "line 0: expected GAIN and a number"
+expect_survived '\377\000\376\n' "line 1: expected GAIN and a number"
+expect_survived 'GAIN 385\n0 0\n180 50\n' "line 1: the gain has to be from -100 to 100 dBi"
