@@ -14,3 +14,16 @@
 5. A receiver is screened against every transmitter on an overlapping channel, but never against its own hop's.
 6. A crash in Python loses no pair that was already judged, and counts none twice.
 7. A receiver is never called clear while one of its pairs is unjudged.
+
+## Other rules
+- Degradation is 10 log(1 + I/N), where N is thermal noise at 290 K in the hop's bandwidth, plus its noise figure. Exactly the allowed degradation is clear.
+- A transmitter's power is spread evenly over its channel, and a receiver takes in the part that's inside its own. Channels that only touch don't overlap.
+- An antenna points at the other end of its hop, and its pattern is the same all around that axis. Angles are measured in three dimensions, so heights and the Earth's curve count.
+- Discrimination is interpolated along a straight line, in decibels, between two rows.
+- No more power arrives than was sent, however close two antennas are. A transmitter in the very place of another hop's receiver is taken to be on both axes, with no loss.
+- A receiver whose judged pairs are already too much is reported as degraded by "at least" that, even if others are unjudged.
+- Each pattern file is read once, at the start, so editing it doesn't affect a screen that's running. Its table is only parsed once a pair needs it, so a fault in a table that no pair needs isn't reported.
+- Nothing is saved between runs. If the screen itself is stopped, it has to start again.
+- The order of the rows doesn't change the report. Ties go by the hops' names.
+- One wrong row refuses the whole hops file. That includes a hop with no transmitter, or with both ends in one place. Blank rows, other columns and spaces around a cell are ignored.
+- Heights are from -1,000 to 100,000 m, powers from -100 to 100 dBm, gains from -100 to 100 dBi, and noise figures from 0 to 100 dB. Frequencies and bandwidths are whole numbers of hertz, above 0 and up to 3,000 GHz.
