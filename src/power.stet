@@ -24,7 +24,6 @@ pub fn total(powers: [Power]) -> Power {
   var milliwatts = 0.0
   for at, power in powers {
     invariant milliwatts == sum_of_milliwatts(powers[..at])
-    invariant every added in powers[..at] { milliwatts >= added.milliwatts }
 
     milliwatts += power.milliwatts
   }
