@@ -43,11 +43,35 @@ pub fn Hop.links(self) -> List<Link> {
   claim result.size == [@a, @b].count(end => end.transmitter is not none)
   claim every link in result { link.hop == @id }
 
+  // Each transmitter has a link to the other end, and there are no other links.
+  claim if @a.transmitter is not none {
+    any link in result { @sends(link, from: @a, to: @b) }
+  }
+
+  claim if @b.transmitter is not none {
+    any link in result { @sends(link, from: @b, to: @a) }
+  }
+
+  claim every link in result {
+    @sends(link, from: @a, to: @b) or @sends(link, from: @b, to: @a)
+  }
+
   (first, second) = if @a.station.site < @b.station.site { (@a, @b) } else { (@b, @a) }
   var links = List<Link>()
   if @link(from: second, to: first) is some(link) { links.push(link) }
   if @link(from: first, to: second) is some(link) { links.push(link) }
   links
+}
+
+// The link carries `from`'s own frequency and power to `to`, with the hop's bandwidth and noise.
+spec fn Hop.sends(self, link: Link, from: End, to: End) -> Bool {
+  from.transmitter is some(transmitter)
+    and identical(link.from, from.station)
+    and identical(link.to, to.station)
+    and link.channel.center == transmitter.frequency
+    and link.power_dbm == transmitter.power_dbm
+    and link.channel.width == @bandwidth
+    and link.noise_figure_db == @noise_figure_db
 }
 
 pub proof fn order_of_ends_is_ignored(hop: Hop) {
