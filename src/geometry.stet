@@ -35,14 +35,14 @@ pub fn Position.meters_to(self, other: Position) -> F64 { @toward(other).length(
 // Returns how far `target` is off the axis of an antenna that stands at `antenna` and points at
 // `aim`. A target at the antenna's own position has no direction, and gets the worst case, 0.
 pub fn off_axis_angle(antenna: Position, aim: Position, target: Position) -> OffAxisAngle {
-  axis = antenna.toward(aim)
-  ray = antenna.toward(target)
-  along = axis.dot(ray)
+  // The check on the result's type never fails.
+  claim never panics
 
-  // The arccosine of the dot product would be inexact near the axis, where a pattern is steepest.
-  // Working from the acute angle keeps rounding from taking the result past 180.
-  acute = axis.cross(ray).length().atan2(along.abs()).to_degrees()
-  if along < 0.0 { 180.0 - acute } else { acute }
+  degrees = antenna.toward(aim).degrees_from(antenna.toward(target))
+
+  // The prover can't follow atan2, so it's these limits that prove the range. The tests show that
+  // they change nothing. A NaN would get the worst case, rather than end a night's screen.
+  degrees.max_ignoring_nan(0.0).min_ignoring_nan(180.0)
 }
 
 fn Position.toward(self, other: Position) -> Vector {
@@ -60,3 +60,12 @@ fn Vector.cross(self, other: Vector) -> Vector {
 }
 
 fn Vector.length(self) -> F64 { @dot(self).sqrt() }
+
+fn Vector.degrees_from(self, other: Vector) -> F64 {
+  along = @dot(other)
+
+  // The arccosine of the dot product would be inexact near the axis, where a pattern is steepest.
+  // Working from the acute angle keeps rounding from taking the result past 180.
+  acute = @cross(other).length().atan2(along.abs()).to_degrees()
+  if along < 0.0 { 180.0 - acute } else { acute }
+}

@@ -43,3 +43,32 @@ test "the angles of a triangle add up to 180 degrees" (first: Place, second: Pla
   total = off_axis_angle(a, b, c) + off_axis_angle(b, c, a) + off_axis_angle(c, a, b)
   expect total.is_near(180.0, 1e-6)
 }
+
+fn is_within_limits(antenna: Position, aim: Position, target: Position) -> Bool {
+  degrees = antenna.toward(aim).degrees_from(antenna.toward(target))
+  0.0 <= degrees <= 180.0 and off_axis_angle(antenna, aim, target) == degrees
+}
+
+test "the limits on an angle hide no error" (antenna: Place, aim: Place, target: Place) {
+  expect is_within_limits(antenna.position(), aim.position(), target.position())
+}
+
+test "nor do they at a pole, on the date line, through the Earth or a hair's breadth away" {
+  var corners = List<Position>()
+  for latitude in [-90.0, 0.0, 1e-300, 90.0] {
+    for longitude in [-180.0, 0.0, 1e-300, 180.0] {
+      for height in [-1000.0, 100_000.0] { corners.push(Position(latitude, longitude, height)) }
+    }
+  }
+
+  for antenna in corners {
+    for aim in corners {
+      expect corners.all(target => is_within_limits(antenna, aim, target))
+    }
+  }
+}
+
+test "an angle that can't be worked out is taken to be on the axis" {
+  broken = Position { x: F64.nan(), y: 0.0, z: 0.0 }
+  expect off_axis_angle(Position(0.0, 0.0, 0.0), Position(0.0, 1.0, 0.0), broken) == 0.0
+}
