@@ -45,9 +45,16 @@ pub fn path(source: Link, victim: Link) -> InterferencePath {
 
 // `gains_dbi` is the sum of the two antennas' gains along the path.
 pub fn received_power(source: Link, victim: Link, meters: F64, gains_dbi: F64) -> Power {
-  // The free-space formula fails at close range, where it would have more arrive than was sent.
-  loss_db = max(free_space_loss_db(meters, source.channel.hertz()) - gains_dbi, 0.0)
+  loss_db = net_loss_db(meters, source.channel.hertz(), gains_dbi)
   Power.of_dbm(source.power_dbm + decibels(source.channel.share_inside(victim.channel)) - loss_db)
+}
+
+// The free-space formula fails at close range, where it would have more arrive than was sent. At no
+// distance it's infinite, as the gains may be too, and then their difference is NaN.
+fn net_loss_db(meters: F64, hertz: F64, gains_dbi: F64) -> F64 {
+  claim result >= 0.0
+
+  (free_space_loss_db(meters, hertz) - gains_dbi).max_ignoring_nan(0.0)
 }
 
 fn free_space_loss_db(meters: F64, hertz: F64) -> F64 {

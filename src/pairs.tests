@@ -38,3 +38,15 @@ test "at close range, no more arrives than was sent" {
   links = links_of([victim_row, "S,28,4,A,1,0,50,dish,7000,30,B,1,1,50,dish,,"])
   expect received_power(links[1], links[0], each(0.0, 1e-9, 5.0), 80.0).milliwatts == 1000.0
 }
+
+// A table may hold any finite discrimination, and two huge ones add up to infinity.
+test "endless discrimination at no distance is the worst case, and doesn't end the screen" {
+  links = links_of([victim_row, "S,28,4,A,1,0,50,dish,7000,30,B,1,1,50,dish,,"])
+  expect received_power(links[1], links[0], 0.0, -F64.infinity()).milliwatts == 1000.0
+  expect received_power(links[1], links[0], 5.0, -F64.infinity()).milliwatts == 0.0
+}
+
+test "no more ever arrives than was sent" (source: Link, meters: F64, gains_dbi: F64) {
+  expect received_power(source, source, meters, gains_dbi).milliwatts
+    <= Power.of_dbm(source.power_dbm).milliwatts
+}
