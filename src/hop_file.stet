@@ -4,6 +4,9 @@ import ./channels { Megahertz }
 import ./geometry { Height, Latitude, Longitude, Position }
 import ./hops { Dbm, End, Hop, Name, NoiseFigure, Station, Transmitter }
 
+// At a pole or on the date line, rounding puts two spellings of one place nanometers apart.
+const same_place_m = 0.001
+
 data Row {
   hop: Name,
   bandwidth_mhz: Megahertz,
@@ -77,7 +80,7 @@ fn Row.to_hop(self) -> Hop {
   }
 
   if a.station.site == b.station.site { fail Problem.same_site }
-  if a.station.position == b.station.position { fail Problem.same_position }
+  if a.station.position.meters_to(b.station.position) < same_place_m { fail Problem.same_position }
   if a.transmitter is none and b.transmitter is none { fail Problem.no_transmitter }
   Hop { id: @hop, a, b, bandwidth: @bandwidth_mhz, noise_figure_db: @noise_figure_db }
 }

@@ -49,6 +49,13 @@ test "a hop that makes no sense is refused, with its line" {
     == "line 2: neither end has a transmitter"
 }
 
+test "one place is refused as both ends, however it's written" {
+  (a, b) = each(("0,-180,120", "0,180,120"), ("90,8,120", "90,50,120"))
+  expect refusal(hop_csv([valid.replace("50,8,120", a).replace("50.1,8,140", b)]))
+    == "line 2: both ends are in the same place"
+  expect refusal_after("50.1,8,140", "50,8,120.002") == "accepted"
+}
+
 test "a cell that's out of range is refused, with its column" {
   expect refusal_after("50.1", "90.1") == "b_latitude: must be from -90 to 90, on line 2"
   expect refusal_after("50.1", "NaN") == "b_latitude: must be from -90 to 90, on line 2"
