@@ -45,9 +45,15 @@ InvalidHop is Shown {
 
 // Refuses the whole file if any row is wrong, since a hop that was left out could be an interferer.
 pub fn parse(text: Str) -> List<Hop> {
+  // The screen tells a hop's own transmitters by its name, so a namesake's would be passed over.
+  claim if succeeds { have_distinct_names(result) }
+
   options = csv.RecordOptions { trim_cells: true }
   var reader = csv.named_reader(text, ','), ids = Set<Text>(), all = List<Hop>()
   while reader.next() {
+    invariant every hop in all { ids.has(hop.id) }
+    invariant have_distinct_names(all)
+
     if reader.row.all(cell => cell.is_blank()) { continue }
     row = reader.decode<Row>(options)
     if ids.has(row.hop) { fail InvalidHop { line: reader.line, problem: :repeated_id } }
@@ -58,6 +64,12 @@ pub fn parse(text: Str) -> List<Hop> {
   // Only decoding checks the header, and the wrong file mustn't pass for a region with no hops.
   if all.is_empty() { _ = csv.decode<Row>(text, ',', options) }
   all
+}
+
+spec fn have_distinct_names(all: [Hop]) -> Bool {
+  every i in 0..all.size {
+    every j in 0..i { all[j].id != all[i].id }
+  }
 }
 
 fn Row.to_hop(self) -> Hop {
