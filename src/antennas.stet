@@ -6,14 +6,14 @@ import io
 import reopen
 import tasks
 import ./geometry { OffAxisAngle }
-import ./patterns { BoresightGain, Pattern }
+import ./patterns { BoresightGain, Pattern, Patterns }
 
 // One crash may have nothing to do with the pattern, as when the system kills the process. A second
 // in the same call, in a new process, is the pattern's fault.
 const tries = 2
 const keeps_failing = "its pattern failed again after reloading, and the log says why"
 
-type Antenna { pattern: Pattern, boresight_gain: BoresightGain }
+type Antenna { model: ProofOnly<Text>, pattern: Pattern, boresight_gain: BoresightGain }
 
 pub type Antennas {
   usable: Map<Text, Antenna> = Map(),
@@ -21,8 +21,28 @@ pub type Antennas {
   // The reason for each model that has been set aside.
   pub readonly unusable: Map<Text, Text> = Map(),
 }
+  claim every model, antenna in @usable { antenna.model == model }
 
 pub data Lookup { model: Str, angle: OffAxisAngle }
+
+// Only `Antenna.gains` makes one, from Python's answer. For the proofs, it remembers the question.
+pub type Gain { pub readonly dbi: F64, model: ProofOnly<Text>, angle: ProofOnly<OffAxisAngle> }
+
+// The gain is this model's at this angle, and is no more than the model's boresight gain.
+pub spec fn Antennas.gives(self, gain: Gain, model: Str, angle: OffAxisAngle) -> Bool {
+  gain.model == model
+    and gain.angle == angle
+    and @usable.get(model) is some(antenna)
+    and gain.dbi <= antenna.boresight_gain
+}
+
+// Nothing has changed since `earlier`, except that more models may have been set aside.
+pub spec fn Antennas.follows(self, earlier: Antennas) -> Bool {
+  (every model, _ in earlier.unusable { @unusable.has(model) })
+    and every model, antenna in @usable {
+      earlier.usable.get(model) is some(was) and antenna.boresight_gain == was.boresight_gain
+    }
+}
 
 // Loads MODEL.pat from the folder for each model. One bad file shouldn't cost a night's run, so its
 // model is set aside.
@@ -48,7 +68,7 @@ fn Antennas.add(edit self, model: Str, contents: [u8]) {
     return
   }
 
-  @usable[model] = Antenna { pattern, boresight_gain }
+  @usable[model] = Antenna { model: proof_only(model), pattern, boresight_gain }
 }
 
 fn Antennas.set_aside(edit self, model: Str, reason: Str) {
@@ -59,21 +79,74 @@ fn Antennas.set_aside(edit self, model: Str, reason: Str) {
 
 // Returns the gain in dBi for each lookup, or none where the model is unusable. A call of Python
 // costs far more than an angle, so there's one call for each model.
-pub fn Antennas.gains(edit self, lookups: [Lookup]) -> List<F64?> {
-  var places_by_model = Map<Text, List<Size>>()
-  for at, lookup in lookups { places_by_model.get_or_insert(lookup.model, []).push(at) }
+pub fn Antennas.gains(edit self, lookups: [Lookup]) -> List<Gain?> {
+  claim result.size == lookups.size
+  claim every at, lookup in lookups { (result[at] is none) == @unusable.has(lookup.model) }
+  claim every at, lookup in lookups {
+    if result[at] is some(gain) { (old self).gives(gain, lookup.model, lookup.angle) }
+  }
 
-  var gains = List<F64?>()
+  claim @follows(old self)
+
+  var gains = List<Gain?>()
   gains.grow_by(lookups.size, none)
-  for model, places in places_by_model {
+  groups = places_by_model(lookups)
+  for model, places in groups {
+    invariant gains.size == lookups.size
+    invariant @follows(old self)
+    invariant every at, lookup in lookups {
+      (gains[at] is none) == (_rest.has(lookup.model) or @unusable.has(lookup.model))
+    }
+
+    invariant every at, lookup in lookups {
+      if gains[at] is some(gain) { (old self).gives(gain, lookup.model, lookup.angle) }
+    }
+
     found = @model_gains(model, places.map(at => lookups[at].angle)) else continue
-    for i, at in places { gains[at] = found[i] }
+    spec earlier = gains
+    for i, at in places {
+      invariant gains.size == lookups.size
+      invariant every done in 0..i { gains[places[done]] is not none }
+      invariant every other, lookup in lookups {
+        lookup.model == model or identical(gains[other], earlier[other])
+      }
+
+      invariant every other, lookup in lookups {
+        if gains[other] is some(gain) { (old self).gives(gain, lookup.model, lookup.angle) }
+      }
+
+      gains[at] = found[i]
+    }
   }
 
   gains
 }
 
-fn Antennas.model_gains(edit self, model: Str, angles: [OffAxisAngle]) -> List<F64>? {
+// Returns the positions in `lookups` of each model's lookups.
+fn places_by_model(lookups: [Lookup]) -> Map<Text, List<Size>> {
+  claim every at, lookup in lookups { result.get(lookup.model) is some(places) and places.has(at) }
+  claim every model, places in result {
+    every at in places { at < lookups.size and lookups[at].model == model }
+  }
+
+  var found = Map<Text, List<Size>>()
+  for at, lookup in lookups { found.get_or_insert(lookup.model, []).push(at) }
+  found
+}
+
+fn Antennas.model_gains(edit self, model: Str, angles: [OffAxisAngle]) -> List<Gain>? {
+  claim (result is none) == @unusable.has(model)
+  claim if result is some(found) {
+    found.size == angles.size
+      and every at, gain in found { (old self).gives(gain, model, angles[at]) }
+  }
+
+  claim every other: Text {
+    other == model or @unusable.has(other) == (old @unusable).has(other)
+  }
+
+  claim @follows(old self)
+
   if @unusable.has(model) { return none }
   antenna = @usable.get(model) else panic("every model in the region was loaded")
   gains = consult(model, () => antenna.gains(angles))
@@ -97,9 +170,22 @@ fn consult<R: Copy + Owned>(model: Str, question: concurrent fn() -> R) -> R? {
   none
 }
 
-fn Antenna.gains(self, angles: [OffAxisAngle]) -> List<F64> {
+fn Antenna.gains(self, angles: [OffAxisAngle]) -> List<Gain> {
   claim result.size == angles.size
-  claim every gain in result { gain <= @boresight_gain }
+  claim every gain in result { gain.dbi <= @boresight_gain }
+  claim every at, gain in result { gain.model == @model and gain.angle == angles[at] }
+  claim any Patterns.discrimination(_, asked) returned decibels {
+    asked == angles and every at, gain in result { gain.dbi == @boresight_gain - decibels[at] }
+  }
 
-  @pattern.discrimination(angles).map(decibels => @boresight_gain - decibels)
+  var gains = List<Gain>()
+  for at, decibels in @pattern.discrimination(angles) {
+    gains.push(Gain {
+      dbi: @boresight_gain - decibels,
+      model: @model,
+      angle: proof_only(angles[at]),
+    })
+  }
+
+  gains
 }

@@ -7,16 +7,20 @@ with Fs, Disk = disk_with_patterns(), Log = FakeLog.new()
 
 fn at(model: Str, angle: OffAxisAngle) -> Lookup { Lookup { model, angle } }
 
+fn Antennas.gains_dbi(edit self, lookups: [Lookup]) -> List<F64?> {
+  @gains(lookups).map(gain => gain?.dbi)
+}
+
 test "gains come back in the order asked, from one call for each model" {
   var antennas = Antennas.load("patterns", ["dish", "horn"])
-  expect antennas.gains([at("dish", 0.0), at("horn", 90.0), at("dish", 180.0), at("horn", 0.0)])
+  expect antennas.gains_dbi([at("dish", 0.0), at("horn", 90.0), at("dish", 180.0), at("horn", 0.0)])
     == [40.0, 5.0, -20.0, 20.0]
   expect Patterns.discrimination.calls.size == 2
 }
 
 test "a model with no file is set aside, and the others still answer" {
   var antennas = Antennas.load("patterns", ["yagi", "dish"])
-  expect antennas.gains([at("yagi", 0.0), at("dish", 5.0)]) == [none, 25.0]
+  expect antennas.gains_dbi([at("yagi", 0.0), at("dish", 5.0)]) == [none, 25.0]
   expect antennas.unusable
     == Map.of_pairs([("yagi", `"patterns/yagi.pat": no such file or folder`)])
 }
@@ -33,7 +37,7 @@ test "a bad answer is never used, and the call is made again" {
   sim.allow_panics(1)
   bad_answers: List<List<F64>> = [[-0.001], [F64.nan()], [], [1.0, 2.0]]
   Patterns.discrimination.answer_next(bad_answers[each(0..4)])
-  expect antennas.gains([at("dish", 5.0)]) == [25.0]
+  expect antennas.gains_dbi([at("dish", 5.0)]) == [25.0]
   expect antennas.unusable.is_empty()
 }
 
@@ -42,7 +46,7 @@ test "a pattern that fails twice running is set aside, and isn't consulted again
   sim.allow_panics(2)
   for _ in 0..2 { Patterns.discrimination.answer_next([-1.0]) }
   for _ in 0..2 {
-    expect antennas.gains([at("dish", 5.0), at("horn", 6.0)]) == [none, 19.0]
+    expect antennas.gains_dbi([at("dish", 5.0), at("horn", 6.0)]) == [none, 19.0]
   }
 
   expect antennas.unusable.keys() == ["dish"]

@@ -105,7 +105,8 @@ fn judge_pairs(
     (some(transmit_gain), some(receive_gain)) =
       (transmit_gains[at], receive_gains[at]) else continue
     path = paths[at]
-    received = received_power(links[source], victim, path.meters, transmit_gain + receive_gain)
+    received =
+      received_power(links[source], victim, path.meters, transmit_gain.dbi + receive_gain.dbi)
     judged.push(Contribution { source, path, power: received })
   }
 
