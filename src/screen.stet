@@ -1,5 +1,5 @@
 // Screens each receiver against all of its interferers.
-import ./antennas { Antennas, Lookup }
+import ./antennas { Antennas, Gain, Lookup }
 import ./hops { Link }
 import ./pairs { InterferencePath, interferers, received_power }
 import ./power { Power, threshold_degradation_db }
@@ -11,7 +11,13 @@ pub type WorstCount = Int where it >= 1
 pub data Limits { allowed_db: AllowedDecibels, worst_count: WorstCount }
 
 // Here and in a Finding, a link is given by its position in the list that was screened.
-pub data Contribution { source: Size, path: InterferencePath, power: Power }
+pub data Contribution {
+  source: Size,
+  path: InterferencePath,
+  transmit_gain: ProofOnly<Gain>,
+  receive_gain: ProofOnly<Gain>,
+  power: Power,
+}
 
 // A receiver is `degraded` as soon as its judged pairs are too much, since the others could only
 // add.
@@ -27,6 +33,9 @@ pub data Finding {
   interference: Power,
   degradation_db: F64,
   worst: List<Contribution>,
+
+  // All of the judged pairs, which would be too many to really keep.
+  judged: ProofOnly<List<Contribution>>,
 }
 
 pub fn screen(links: [Link], edit antennas: Antennas, limits: Limits) -> List<Finding> {
@@ -46,8 +55,36 @@ pub fn screen(links: [Link], edit antennas: Antennas, limits: Limits) -> List<Fi
     if finding.degradation_db > limits.allowed_db { finding.verdict is :degraded }
   }
 
+  // A pair is judged at most once, from its own antennas, and is only left out if one is unusable.
+  claim every at, finding in result {
+    finding.judged_pairs == finding.judged.size
+      and are_judged_once(finding.judged, interferers(links[at], links))
+  }
+
+  claim every at, finding in result {
+    every pair in finding.judged { pair.is_worked_out(links, links[at], old antennas) }
+  }
+
+  claim every at, finding in result {
+    every source in interferers(links[at], links) {
+      is_judged(source, finding.judged) or has_unusable_end(links[source], links[at], antennas)
+    }
+  }
+
   var findings = List<Finding>()
   for victim in 0..links.size {
+    invariant findings.size == victim
+    invariant antennas.follows(old antennas)
+    invariant every at, finding in findings {
+      every pair in finding.judged { pair.is_worked_out(links, links[at], old antennas) }
+    }
+
+    invariant every at, finding in findings {
+      every source in interferers(links[at], links) {
+        is_judged(source, finding.judged) or has_unusable_end(links[source], links[at], antennas)
+      }
+    }
+
     findings.push(screen_receiver(links, victim, edit antennas, limits))
   }
 
@@ -60,8 +97,20 @@ fn screen_receiver(
   edit antennas: Antennas,
   limits: Limits,
 ) -> Finding {
+  require victim < links.size
+
+  claim result.judged_pairs == result.judged.size
+    and are_judged_once(result.judged, interferers(links[victim], links))
+  claim every pair in result.judged { pair.is_worked_out(links, links[victim], old antennas) }
+  claim every source in interferers(links[victim], links) {
+    is_judged(source, result.judged) or has_unusable_end(links[source], links[victim], antennas)
+  }
+
+  claim antennas.follows(old antennas)
+
   sources = interferers(links[victim], links)
   var judged = judge_pairs(links, links[victim], sources, edit antennas)
+  in_order: ProofOnly<List<Contribution>> = proof_only(judged)
   judged_pairs = judged.size
   unjudged_pairs = sources.size - judged_pairs
   interference = power.total(judged.map(contribution => contribution.power))
@@ -75,6 +124,7 @@ fn screen_receiver(
     interference,
     degradation_db,
     worst: copy judged[..min(limits.worst_count, judged.size)],
+    judged: in_order,
   }
 }
 
@@ -85,11 +135,27 @@ fn judge_pairs(
   sources: [Size],
   edit antennas: Antennas,
 ) -> List<Contribution> {
+  proved require every source in sources { source < links.size }
+  proved require every i in 1..sources.size { sources[i - 1] < sources[i] }
+
   claim result.size <= sources.size
+  claim are_judged_once(result, sources)
+  claim every source in sources {
+    is_judged(source, result) or has_unusable_end(links[source], victim, antennas)
+  }
+
+  claim every pair in result { pair.is_worked_out(links, victim, old antennas) }
+  claim antennas.follows(old antennas)
 
   paths = sources.map(source => pairs.path(links[source], victim))
   var transmit_lookups = List<Lookup>()
   for at, source in sources {
+    invariant transmit_lookups.size == at
+    invariant every i in 0..at {
+      transmit_lookups[i].model == links[sources[i]].from.model
+        and transmit_lookups[i].angle == paths[i].transmit_angle
+    }
+
     transmit_lookups.push(Lookup {
       model: links[source].from.model,
       angle: paths[at].transmit_angle,
@@ -100,14 +166,41 @@ fn judge_pairs(
   receive_gains =
     antennas.gains(paths.map(path => Lookup { model: victim.to.model, angle: path.receive_angle }))
 
+  prove every at, source in sources {
+    match transmit_gains[at] {
+      some(gain) => (old antennas).gives(gain, links[source].from.model, paths[at].transmit_angle)
+      none => antennas.unusable.has(links[source].from.model)
+    }
+  }
+
+  prove every at, path in paths {
+    match receive_gains[at] {
+      some(gain) => (old antennas).gives(gain, victim.to.model, path.receive_angle)
+      none => antennas.unusable.has(victim.to.model)
+    }
+  }
+
   var judged = List<Contribution>()
   for at, source in sources {
+    invariant are_judged_once(judged, sources[..at])
+    invariant every done in sources[..at] {
+      is_judged(done, judged) or has_unusable_end(links[done], victim, antennas)
+    }
+
+    invariant every pair in judged { pair.is_worked_out(links, victim, old antennas) }
+
     (some(transmit_gain), some(receive_gain)) =
       (transmit_gains[at], receive_gains[at]) else continue
     path = paths[at]
     received =
       received_power(links[source], victim, path.meters, transmit_gain.dbi + receive_gain.dbi)
-    judged.push(Contribution { source, path, power: received })
+    judged.push(Contribution {
+      source,
+      path,
+      transmit_gain: proof_only(transmit_gain),
+      receive_gain: proof_only(receive_gain),
+      power: received,
+    })
   }
 
   judged
@@ -119,4 +212,32 @@ fn verdict(degradation_db: F64, allowed_db: AllowedDecibels, unjudged_pairs: Siz
   } else {
     :degraded
   }
+}
+
+// Each pair is from one of the sources, and no two are from the same one.
+spec fn are_judged_once(judged: [Contribution], sources: [Size]) -> Bool {
+  (every pair in judged { sources.has(pair.source) })
+    and every i in 1..judged.size { judged[i - 1].source < judged[i].source }
+}
+
+spec fn is_judged(source: Size, judged: [Contribution]) -> Bool {
+  any pair in judged { pair.source == source }
+}
+
+spec fn has_unusable_end(source: Link, victim: Link, antennas: Antennas) -> Bool {
+  antennas.unusable.has(source.from.model) or antennas.unusable.has(victim.to.model)
+}
+
+// The power is what reaches the victim from this source, with each of the two antennas' own gain at
+// its own angle.
+spec fn Contribution.is_worked_out(self, links: [Link], victim: Link, antennas: Antennas) -> Bool {
+  source = links.get(@source) else return false
+  identical(@path, pairs.path(source, victim))
+    and antennas.gives(@transmit_gain, source.from.model, @path.transmit_angle)
+    and antennas.gives(@receive_gain, victim.to.model, @path.receive_angle)
+    and source.channel.overlaps(victim.channel)
+    and identical(
+      @power,
+      received_power(source, victim, @path.meters, @transmit_gain.dbi + @receive_gain.dbi),
+    )
 }

@@ -74,14 +74,23 @@ fn screen_with_failures(good_calls: Int, bad_calls: Int, later_calls: Int) -> Li
   screen(links, edit antennas, Limits { allowed_db: 1.0, worst_count: 2 })
 }
 
+// A Finding has no `==`, because of its proof-only field. This is all the rest.
+fn Finding.contents(
+  self,
+) -> (Size, Verdict, Size, Size, Power, F64, List<(Size, InterferencePath, Power)>) {
+  worst = @worst.map(pair => (pair.source, pair.path, pair.power))
+  (@victim, @verdict, @judged_pairs, @unjudged_pairs, @interference, @degradation_db, worst)
+}
+
 test "one failure, in any call, changes no finding" {
   good_calls = each(0..4)
-  expect screen_with_failures(4, 0, 0) == screen_with_failures(good_calls, 1, 4 - good_calls)
+  expect screen_with_failures(4, 0, 0).map(finding => finding.contents())
+    == screen_with_failures(good_calls, 1, 4 - good_calls).map(finding => finding.contents())
 }
 
 test "pairs that were judged before their model was set aside are kept" {
   undisturbed = screen_with_failures(4, 0, 0)
   findings = screen_with_failures(2, 2, 0)
-  expect findings[0] == undisturbed[0] and findings[0].judged_pairs == 1
+  expect findings[0].contents() == undisturbed[0].contents() and findings[0].judged_pairs == 1
   expect findings[1].verdict is :unknown
 }
