@@ -25,3 +25,7 @@ test "a one-way hop has one link" {
   // That's -114 dBm in 1 MHz, 14.5 dB more in 28 MHz, and the noise figure.
   expect link.noise().dbm().is_near(-95.5, 0.01)
 }
+
+test "a receiver's noise is above 0 and finite, as the proofs suppose" (link: Link) {
+  expect 0.0 < link.noise().milliwatts < F64.infinity()
+}

@@ -64,5 +64,35 @@ proof fn rounding_keeps_order(smaller: Milliwatts, larger: Milliwatts, added: Mi
 
 // Interference raises the noise floor, and the receiver's threshold rises by as many decibels.
 pub fn threshold_degradation_db(interference: Power, noise: Power) -> F64 {
+  claim identical(result, 10.0 * noise_rise(interference, noise).log10())
+
   decibels(1.0 + interference.milliwatts / noise.milliwatts)
+}
+
+pub spec fn noise_rise(interference: Power, noise: Power) -> F64 {
+  1.0 + interference.milliwatts / noise.milliwatts
+}
+
+// The noise is above 0 and finite, and log10 keeps the two rises in order. The prover can't follow
+// pow or log10, so proofs suppose this, and tests try it.
+pub spec fn math_behaves(less: Power, more: Power, noise: Power) -> Bool {
+  (smaller, larger) = (noise_rise(less, noise), noise_rise(more, noise))
+  0.0 < noise.milliwatts < F64.infinity()
+    and if 1.0 <= smaller <= larger { smaller.log10() <= larger.log10() }
+}
+
+pub proof fn more_never_degrades_less(less: Power, more: Power, noise: Power) {
+  require less.milliwatts <= more.milliwatts, math_behaves(less, more, noise)
+
+  claim threshold_degradation_db(less, noise) <= threshold_degradation_db(more, noise)
+
+  prove 1.0 <= noise_rise(less, noise) <= noise_rise(more, noise)
+
+  tenfold_keeps_order(noise_rise(less, noise).log10(), noise_rise(more, noise).log10())
+}
+
+proof fn tenfold_keeps_order(smaller: F64, larger: F64) {
+  require smaller <= larger
+
+  claim 10.0 * smaller <= 10.0 * larger
 }

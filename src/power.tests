@@ -21,3 +21,15 @@ test "another interferer never lowers the degradation" (levels: List<Dbm>, added
   expect threshold_degradation_db(total([Power.of_dbm(added)] + powers), noise)
     >= threshold_degradation_db(total(powers), noise)
 }
+
+type Exponent = F64 where 0.0 <= it <= 100.0
+
+// Rounding could only put two logarithms out of order if their numbers were very close.
+test "log10 keeps neighboring numbers in order, as the proofs suppose" (exponent: Exponent) {
+  var number = exponent.exp()
+  for _ in 0..200 {
+    next = number.nextafter(F64.infinity())
+    expect number.log10() <= next.log10()
+    number = next
+  }
+}

@@ -2,7 +2,7 @@
 import ./antennas { Antennas, Gain, Lookup }
 import ./hops { Link }
 import ./pairs { InterferencePath, interferers, received_power }
-import ./power { Power, threshold_degradation_db }
+import ./power { Power, math_behaves, sum_of_milliwatts, threshold_degradation_db }
 
 pub type AllowedDecibels = F64 where it >= 0.0 and it.is_finite(), "must be a number, 0 or more"
 
@@ -55,6 +55,9 @@ pub fn screen(links: [Link], edit antennas: Antennas, limits: Limits) -> List<Fi
     if finding.degradation_db > limits.allowed_db { finding.verdict is :degraded }
   }
 
+  // The verdict rests on the sum of all the judged pairs' powers.
+  claim every at, finding in result { finding.adds_up(links[at].noise(), limits.allowed_db) }
+
   // A pair is judged at most once, from its own antennas, and is only left out if one is unusable.
   claim every at, finding in result {
     finding.judged_pairs == finding.judged.size
@@ -99,6 +102,11 @@ fn screen_receiver(
 ) -> Finding {
   require victim < links.size
 
+  claim result.victim == victim
+  claim result.judged_pairs + result.unjudged_pairs == interferers(links[victim], links).size
+  claim (result.verdict is :clear)
+    == (result.unjudged_pairs == 0 and result.degradation_db <= limits.allowed_db)
+  claim result.adds_up(links[victim].noise(), limits.allowed_db)
   claim result.judged_pairs == result.judged.size
     and are_judged_once(result.judged, interferers(links[victim], links))
   claim every pair in result.judged { pair.is_worked_out(links, links[victim], old antennas) }
@@ -240,4 +248,36 @@ spec fn Contribution.is_worked_out(self, links: [Link], victim: Link, antennas: 
       @power,
       received_power(source, victim, @path.meters, @transmit_gain.dbi + @receive_gain.dbi),
     )
+}
+
+spec fn Finding.adds_up(self, noise: Power, allowed_db: AllowedDecibels) -> Bool {
+  @interference.milliwatts == sum_of_milliwatts(@judged.map(pair => pair.power))
+    and identical(@degradation_db, threshold_degradation_db(@interference, noise))
+    and (@verdict is :degraded) == not (@degradation_db <= allowed_db)
+}
+
+// These are two findings for one receiver, as `screen` gives them, and `more` has one more judged
+// pair. That may be a new hop's, or one that `fewer` had to leave unjudged.
+pub proof fn another_pair_never_helps(
+  fewer: Finding,
+  more: Finding,
+  at: Size,
+  noise: Power,
+  allowed_db: AllowedDecibels,
+) {
+  require fewer.adds_up(noise, allowed_db), more.adds_up(noise, allowed_db)
+  require at < more.judged.size and identical(more.judged.without(at), fewer.judged)
+
+  claim more.interference.milliwatts >= fewer.interference.milliwatts
+  claim if math_behaves(fewer.interference, more.interference, noise) {
+    more.degradation_db >= fewer.degradation_db
+      and if fewer.verdict is :degraded { more.verdict is :degraded }
+  } by {
+    power.more_never_degrades_less(fewer.interference, more.interference, noise)
+  }
+
+  powers = more.judged.map(pair => pair.power)
+  prove identical(powers, powers[..at] + [powers[at]] + powers[at + 1..])
+  prove identical(fewer.judged.map(pair => pair.power), powers[..at] + powers[at + 1..])
+  power.adding_never_lowers_the_total(powers[..at], powers[at], powers[at + 1..])
 }
