@@ -58,6 +58,10 @@ pub fn screen(links: [Link], edit antennas: Antennas, limits: Limits) -> List<Fi
   // The verdict rests on the sum of all the judged pairs' powers.
   claim every at, finding in result { finding.adds_up(links[at].noise(), limits.allowed_db) }
 
+  claim every finding in result {
+    are_the_worst(finding.worst, finding.judged, limits.worst_count)
+  }
+
   // A pair is judged at most once, from its own antennas, and is only left out if one is unusable.
   claim every at, finding in result {
     finding.judged_pairs == finding.judged.size
@@ -107,6 +111,7 @@ fn screen_receiver(
   claim (result.verdict is :clear)
     == (result.unjudged_pairs == 0 and result.degradation_db <= limits.allowed_db)
   claim result.adds_up(links[victim].noise(), limits.allowed_db)
+  claim are_the_worst(result.worst, result.judged, limits.worst_count)
   claim result.judged_pairs == result.judged.size
     and are_judged_once(result.judged, interferers(links[victim], links))
   claim every pair in result.judged { pair.is_worked_out(links, links[victim], old antennas) }
@@ -117,13 +122,11 @@ fn screen_receiver(
   claim antennas.follows(old antennas)
 
   sources = interferers(links[victim], links)
-  var judged = judge_pairs(links, links[victim], sources, edit antennas)
-  in_order: ProofOnly<List<Contribution>> = proof_only(judged)
+  judged = judge_pairs(links, links[victim], sources, edit antennas)
   judged_pairs = judged.size
   unjudged_pairs = sources.size - judged_pairs
   interference = power.total(judged.map(contribution => contribution.power))
   degradation_db = threshold_degradation_db(interference, links[victim].noise())
-  judged.sort_by(contribution => -contribution.power.milliwatts)
   Finding {
     victim,
     verdict: verdict(degradation_db, limits.allowed_db, unjudged_pairs),
@@ -131,9 +134,16 @@ fn screen_receiver(
     unjudged_pairs,
     interference,
     degradation_db,
-    worst: copy judged[..min(limits.worst_count, judged.size)],
-    judged: in_order,
+    judged: proof_only(judged),
+    worst: worst_of(judged, limits.worst_count),
   }
+}
+
+fn worst_of(take judged: List<Contribution>, count: WorstCount) -> List<Contribution> {
+  claim are_the_worst(result, old judged, count)
+
+  judged.sort_by(contribution => -contribution.power.milliwatts)
+  copy judged[..min(count, judged.size)]
 }
 
 // Leaves out the pairs that have an unusable antenna at either end.
@@ -248,6 +258,17 @@ spec fn Contribution.is_worked_out(self, links: [Link], victim: Link, antennas: 
       @power,
       received_power(source, victim, @path.meters, @transmit_gain.dbi + @receive_gain.dbi),
     )
+}
+
+// They're judged pairs, strongest first, and no pair that's left out is stronger than one of them.
+spec fn are_the_worst(worst: [Contribution], judged: [Contribution], count: Int) -> Bool {
+  worst.size == min(count, judged.size)
+    and (every named in worst { worst.count_of(named) <= judged.count_of(named) })
+    and (every i in 1..worst.size { worst[i - 1].power.milliwatts >= worst[i].power.milliwatts })
+    and every pair in judged {
+      worst.count_of(pair) > 0
+        or every named in worst { named.power.milliwatts >= pair.power.milliwatts }
+    }
 }
 
 spec fn Finding.adds_up(self, noise: Power, allowed_db: AllowedDecibels) -> Bool {
