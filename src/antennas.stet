@@ -47,9 +47,14 @@ pub spec fn Antennas.follows(self, earlier: Antennas) -> Bool {
 // Loads MODEL.pat from the folder for each model. One bad file shouldn't cost a night's run, so its
 // model is set aside.
 pub fn Antennas.load(folder: Path, models: [Text]) -> Antennas {
+  claim every model in models { result.usable.has(model) or result.unusable.has(model) }
+  claim before Antennas.set_aside(_, model, _) {
+    read_pattern(_, model) failed _ or last consult<BoresightGain>(model, _) returned none
+  }
+
   var antennas = Antennas {}
   for model in models {
-    contents = io.read("{folder}/{model}.pat") catch e {
+    contents = read_pattern(folder, model) catch e {
       antennas.set_aside(model, "{e}")
       continue
     }
@@ -59,6 +64,8 @@ pub fn Antennas.load(folder: Path, models: [Text]) -> Antennas {
 
   antennas
 }
+
+fn read_pattern(folder: Path, model: Str) -> List<u8> { io.read("{folder}/{model}.pat") }
 
 fn Antennas.add(edit self, model: Str, contents: [u8]) {
   // A reload gets these same bytes, so a file that's edited overnight can't change a screen midway.
@@ -88,12 +95,21 @@ pub fn Antennas.gains(edit self, lookups: [Lookup]) -> List<Gain?> {
 
   claim @follows(old self)
 
+  // A model is only set aside once its own pattern has failed on every try.
+  claim every model, _ in @unusable {
+    (old @unusable).has(model) or consult<List<Gain>>(model, _) returned none
+  }
+
   var gains = List<Gain?>()
   gains.grow_by(lookups.size, none)
   groups = places_by_model(lookups)
   for model, places in groups {
     invariant gains.size == lookups.size
     invariant @follows(old self)
+    invariant every lost, _ in @unusable {
+      (old @unusable).has(lost) or consult<List<Gain>>(lost, _) returned none
+    }
+
     invariant every at, lookup in lookups {
       (gains[at] is none) == (_rest.has(lookup.model) or @unusable.has(lookup.model))
     }
@@ -146,6 +162,9 @@ fn Antennas.model_gains(edit self, model: Str, angles: [OffAxisAngle]) -> List<G
   }
 
   claim @follows(old self)
+  claim if result is none {
+    (old @unusable).has(model) or consult<List<Gain>>(model, _) returned none
+  }
 
   if @unusable.has(model) { return none }
   antenna = @usable.get(model) else panic("every model in the region was loaded")
@@ -156,18 +175,27 @@ fn Antennas.model_gains(edit self, model: Str, angles: [OffAxisAngle]) -> List<G
 
 // Returns none if every try crashes Python, or gets an answer that the port doesn't allow.
 fn consult<R: Copy + Owned>(model: Str, question: concurrent fn() -> R) -> R? {
+  // One crash is never enough to give up, and an answer is never thrown away.
+  claim if result is none {
+    ask_once.calls.size >= 2 and not ask_once<R> returned some(_)
+  }
+
   for attempt in 0..tries {
     if attempt > 0 {
       Log.line("the pattern for {model} failed, so trying it again")
     }
 
-    return tasks.isolated(question) catch stop {
-      if stop.reason is not :panic { panic("the screen was stopped, and not by a pattern") }
-      continue
-    }
+    if ask_once(question) is some(answer) { return answer }
   }
 
   none
+}
+
+fn ask_once<R: Copy + Owned>(question: concurrent fn() -> R) -> R? {
+  tasks.isolated(question) catch stop {
+    if stop.reason is not :panic { panic("the screen was stopped, and not by a pattern") }
+    return none
+  }
 }
 
 fn Antenna.gains(self, angles: [OffAxisAngle]) -> List<Gain> {

@@ -41,6 +41,15 @@ test "a bad answer is never used, and the call is made again" {
   expect antennas.unusable.is_empty()
 }
 
+test "failures in separate calls don't add up against a pattern" {
+  var antennas = Antennas.load("patterns", ["dish"])
+  sim.allow_panics(5)
+  for _ in 0..5 {
+    Patterns.discrimination.answer_next([-1.0])
+    expect antennas.gains_dbi([at("dish", 5.0)]) == [25.0]
+  }
+}
+
 test "a pattern that fails twice running is set aside, and isn't consulted again" {
   var antennas = Antennas.load("patterns", ["dish", "horn"])
   sim.allow_panics(2)
