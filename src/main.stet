@@ -51,15 +51,33 @@ fn load_antennas(folder: cli.File, links: [Link]) -> Antennas {
 
 fn outcome_of(findings: [Finding]) -> Outcome {
   claim (result is :incomplete) == any finding in findings { finding.unjudged_pairs > 0 }
-  claim if result is :all_clear {
-    every finding in findings { finding.verdict is :clear }
-  }
+  claim (result is :all_clear)
+    == every finding in findings { finding.verdict is :clear and finding.unjudged_pairs == 0 }
+  claim (result is :degraded)
+    == ((every finding in findings { finding.unjudged_pairs == 0 })
+      and any finding in findings { finding.verdict is not :clear })
 
   if findings.any(finding => finding.unjudged_pairs > 0) { return :incomplete }
   if findings.all(finding => finding.verdict is :clear) { :all_clear } else { :degraded }
 }
 
 fn run(options: Options) -> Outcome {
+  // The outcome is true of the findings, by the limit that the planner gave.
+  claim if succeeds {
+    any screen.screen(_, _, _) returned findings {
+      match result {
+        :all_clear => every finding in findings {
+          finding.unjudged_pairs == 0 and finding.degradation_db <= options.allowed
+        }
+        :degraded => any finding in findings {
+          finding.verdict is :degraded and not (finding.degradation_db <= options.allowed)
+        }
+        :incomplete => any finding in findings { finding.unjudged_pairs > 0 }
+        :bad_input | :output_lost => false
+      }
+    }
+  }
+
   links = read_links(options.hops)
   var models = load_antennas(options.patterns, links)
   limits = Limits { allowed_db: options.allowed, worst_count: options.worst }
