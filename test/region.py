@@ -1,5 +1,5 @@
 #!/usr/bin/env python3
-"""Runs the built program on made-up regions: a small one beside a plain model, and a large one
+"""Runs the built program on made-up regions: two small ones beside a plain model, and a large one
 whose Python process is killed midway. An argument sets the large one's number of hops."""
 import csv
 import math
@@ -14,8 +14,11 @@ from collections import namedtuple
 from pathlib import Path
 
 COMMAND = [os.environ["PROGRAM"], "hops.csv", "patterns"]
+UNUSABLE = ["bad-gain", "bad-table", "missing"]
 End = namedtuple("End", "site latitude longitude height_m antenna frequency_mhz power_dbm")
 Hop = namedtuple("Hop", "name bandwidth noise_figure a b")
+Pair = namedtuple("Pair", "watts hop site meters transmit_angle receive_angle")
+Result = namedtuple("Result", "hop site megahertz degradation watts noise judged unjudged")
 
 
 def write_region(hop_count, model_count):
@@ -41,13 +44,41 @@ def write_region(hop_count, model_count):
         a = end("West", latitude, longitude, low)
         b = end("East", latitude + rng.uniform(-0.2, 0.2), longitude + rng.uniform(0.01, 0.3), low + 154)
         hops.append(Hop(f"H{number}", rng.choice([7, 14, 28, 56]), rng.randint(3, 7), *rng.sample([a, b], 2)))
+    write_hops(hops)
+    return hops, patterns
 
+
+def write_awkward_region():
+    """Its hops meet at masts, some are one-way, and three of its models are unusable."""
+    _, patterns = write_region(0, 8)
+    Path("patterns/bad-gain.pat").write_text("GAIN lots\n0 0\n180 50\n")
+    Path("patterns/bad-table.pat").write_text("GAIN 30\n0 0\n90 -1\n180 50\n")
+    rng = random.Random(1)
+    masts = [(f"Mast{number}", rng.uniform(50, 52), rng.uniform(-1.5, 1.5)) for number in range(60)]
+
+    # Powers and noise figures are fractions, or antennas in one place would tie.
+    def end(mast, frequency):
+        model = rng.choice(UNUSABLE if rng.random() < 0.02 else list(patterns))
+        return End(*mast, rng.choice([100, 103]), model, frequency, rng.uniform(5, 27))
+
+    hops = []
+    for number in range(300):
+        first, second = rng.sample(masts, 2)
+        low = 7128 + 14 * rng.randrange(80)
+        a, b = end(first, low), end(second, low + rng.choice([0, 154, 154]))
+        if rng.random() < 0.25:
+            b = b._replace(frequency_mhz=None, power_dbm=None)
+        hops.append(Hop(f"H{number}", rng.choice([7, 14, 28, 56]), rng.uniform(3, 7), *rng.sample([a, b], 2)))
+    write_hops(hops)
+    return hops, patterns
+
+
+def write_hops(hops):
     with open("hops.csv", "w", newline="") as file:
         writer = csv.writer(file)
         writer.writerow(["hop", "bandwidth_mhz", "noise_figure_db"]
                         + [f"{side}_{field}" for side in "ab" for field in End._fields])
         writer.writerows([*hop[:3], *hop.a, *hop.b] for hop in hops)
-    return hops, patterns
 
 
 # The model works in watts and plain ratios, and finds angles by the law of cosines.
@@ -64,53 +95,126 @@ def meters(a, b):
     return math.dist(point(a), point(b))
 
 
-def gain_toward(patterns, antenna, aim, target):
+def off_axis(antenna, aim, target):
     a, b, opposite = meters(antenna, aim), meters(antenna, target), meters(aim, target)
-    angle = math.degrees(math.acos((a * a + b * b - opposite * opposite) / (2 * a * b)))
-    gain, rows = patterns[antenna.antenna]
+    if b == 0:
+        return 0
+    return math.degrees(math.acos(max(-1, min(1, (a * a + b * b - opposite * opposite) / (2 * a * b)))))
+
+
+def gain_at(pattern, angle):
+    gain, rows = pattern
     for (low, at_low), (high, at_high) in zip(rows, rows[1:]):
         if angle <= high:
             return 10 ** ((gain - at_low - (at_high - at_low) * (angle - low) / (high - low)) / 10)
 
 
 def model(hops, patterns):
-    """Returns each receiver's degradation and its interferers, worst first."""
-    directions = [(hop, *ends) for hop in hops for ends in [(hop.a, hop.b), (hop.b, hop.a)]]
-    results = {}
+    """Returns a Result for each receiver, with its judged pairs worst first."""
+    directions = [(hop, sender, receiver) for hop in hops for sender, receiver in [(hop.a, hop.b), (hop.b, hop.a)]
+                  if sender.frequency_mhz]
+    results = []
     for hop, wanted, receiver in directions:
-        heard = []
+        judged, unjudged = [], 0
         for other, sender, aim in directions:
             top = min(wanted.frequency_mhz + hop.bandwidth / 2, sender.frequency_mhz + other.bandwidth / 2)
             bottom = max(wanted.frequency_mhz - hop.bandwidth / 2, sender.frequency_mhz - other.bandwidth / 2)
             if other is hop or top <= bottom:
                 continue
+            if sender.antenna not in patterns or receiver.antenna not in patterns:
+                unjudged += 1
+                continue
             watts = 10 ** (sender.power_dbm / 10) / 1000 * (top - bottom) / other.bandwidth
-            watts *= gain_toward(patterns, sender, aim, receiver) * gain_toward(patterns, receiver, wanted, sender)
-            watts *= (299.792458 / sender.frequency_mhz / (4 * math.pi * meters(sender, receiver))) ** 2
-            heard.append((watts, other.name))
+            distance = meters(sender, receiver)
+            angles = off_axis(sender, aim, receiver), off_axis(receiver, wanted, sender)
+            if distance > 0:
+                gains = gain_at(patterns[sender.antenna], angles[0]) * gain_at(patterns[receiver.antenna], angles[1])
+                watts *= min(1, gains * (299.792458 / sender.frequency_mhz / (4 * math.pi * distance)) ** 2)
+            judged.append(Pair(watts, other.name, sender.site, distance, *angles))
         noise = 1.380649e-23 * 290 * hop.bandwidth * 1e6 * 10 ** (hop.noise_figure / 10)
-        degradation = 10 * math.log10((noise + sum(watts for watts, _ in heard)) / noise)
-        results[hop.name, receiver.site] = (degradation, [name for _, name in sorted(heard, reverse=True)])
+        total = sum(pair.watts for pair in judged)
+        degradation = 10 * math.log10((noise + total) / noise)
+        results.append(Result(hop.name, receiver.site, wanted.frequency_mhz, degradation, total, noise,
+                              sorted(judged, reverse=True), unjudged))
     return results
+
+
+def dbm(watts):
+    return 10 * math.log10(watts * 1000)
+
+
+def name(result):
+    return f"{result.hop} at {result.site}, {result.megahertz} MHz"
+
+
+def not_judged(result):
+    count = len(result.judged) + result.unjudged
+    return f"{result.unjudged} of {count} pair{'s' * (count != 1)} not judged"
+
+
+def expect_line(line, *parts):
+    """A part is either text, or a number and how far the printed one may be from it."""
+    pattern = "".join(re.escape(part) if isinstance(part, str) else r"(-?[\d.]+)" for part in parts)
+    match = re.fullmatch(pattern, " ".join(line.split()))
+    numbers = [part for part in parts if not isinstance(part, str)]
+    assert match, (line, parts)
+    assert all(abs(float(text) - value) < error for text, (value, error) in zip(match.groups(), numbers)), (line, parts)
+
+
+def expect_section(section, result, worst):
+    title, totals, *rest = section.splitlines()
+    at_least = "at least " if result.unjudged else ""
+    count = len(result.judged)
+    expect_line(title, f"{name(result)}: degraded by {at_least}", (result.degradation, 0.006), " dB")
+    expect_line(totals, "interference ", (dbm(result.watts), 0.051),
+                f" dBm from {count} transmitter{'s' * (count != 1)}, noise ", (dbm(result.noise), 0.051), " dBm")
+    if result.unjudged:
+        expect_line(rest.pop(0), not_judged(result))
+    for line, pair in zip(rest[1:], result.judged[:worst], strict=True):
+        expect_line(line, f"{pair.hop} {pair.site} ", (dbm(pair.watts), 0.051),
+                    " ", (100 * pair.watts / result.watts, 0.501), "% ", (pair.meters / 1000, 0.051),
+                    " ", (pair.transmit_angle, 0.051), " ", (pair.receive_angle, 0.051))
+
+
+def expect_report(report, results, allowed, worst, unusable):
+    degraded = sorted((result for result in results if result.degradation > allowed),
+                      key=lambda result: -result.degradation)
+    unknown = [result for result in results if result.degradation <= allowed and result.unjudged]
+    clear = len(results) - len(degraded) - len(unknown)
+    assert len(degraded) > 50 and clear > 50, "the region should have both kinds of receiver"
+
+    *sections, summary = report.split("\n\n")
+    if unusable:
+        title, *lines = sections.pop().splitlines()
+        assert title == "Unusable antenna models:" and sorted(line.split(":")[0].strip() for line in lines) == unusable
+        title, *lines = sections.pop().splitlines()
+        assert title == "Not fully screened:"
+        assert sorted(lines) == sorted(f"  {name(result)}: {not_judged(result)}" for result in unknown), lines
+    for section, result in zip(sections, degraded, strict=True):
+        expect_section(section, result, worst)
+    judged, unjudged = sum(len(result.judged) for result in results), sum(result.unjudged for result in results)
+    assert summary == (f"Receivers: {len(degraded)} degraded by more than {allowed} dB, {clear} clear, "
+                       f"{len(unknown)} unknown\nPairs: {judged:,} judged, {unjudged:,} not judged\n"), summary
 
 
 def check_against_model():
     results = model(*write_region(300, 8))
-    expected = {receiver: result for receiver, result in results.items() if result[0] > 1}
-    assert 50 < len(expected) < len(results) - 50, "the region should have both kinds of receiver"
-
     run = subprocess.run(COMMAND, capture_output=True, text=True)
     assert (run.returncode, run.stderr) == (1, ""), run
-    *sections, summary = run.stdout.split("\n\n")
-    for section, receiver in zip(sections, sorted(expected, key=expected.get, reverse=True), strict=True):
-        title, _, _, *contributors = section.splitlines()
-        hop, site, decibels = re.fullmatch(r"(\w+) at (\w+), \d+ MHz: degraded by (\S+) dB", title).groups()
-        degradation, interferers = expected[receiver]
-        assert (hop, site) == receiver, (title, receiver)
-        assert abs(float(decibels) - degradation) < 0.006, (title, degradation)
-        assert [line.split()[0] for line in contributors] == interferers[:3], (section, interferers[:3])
-    pair_count = sum(len(interferers) for _, interferers in results.values())
-    assert summary.endswith(f"Pairs: {pair_count:,} judged, 0 not judged\n"), summary
+    expect_report(run.stdout, results, allowed=1, worst=3, unusable=[])
+
+
+def check_awkward_region():
+    hops, patterns = write_awkward_region()
+    results = model(hops, patterns)
+    distances = {round(pair.meters, 3) for result in results for pair in result.judged}
+    assert {0, 3} <= distances, "some antennas should share a place, and some only a mast"
+    assert len(results) < 2 * len(hops) - 50, "some hops should be one-way"
+    assert any(result.unjudged and result.degradation > 2.5 for result in results), "some should say 'at least'"
+
+    run = subprocess.run(COMMAND + ["--allowed", "2.5", "--worst", "5"], capture_output=True, text=True)
+    assert run.returncode == 3, run
+    expect_report(run.stdout, results, allowed=2.5, worst=5, unusable=UNUSABLE)
 
 
 def check_killed_midway(hop_count):
@@ -155,4 +259,5 @@ def descendants(pid):
 
 
 check_against_model()
+check_awkward_region()
 check_killed_midway(int(sys.argv[1]) if len(sys.argv) > 1 else 2000)
