@@ -67,3 +67,52 @@ expect_survived 'GAIN 30\n' "line 1: the table has to begin with 0 dB at 0 degre
 expect_survived '' "line 0: expected GAIN and a number"
 expect_survived '\377\000\376\n' "line 1: expected GAIN and a number"
 expect_survived 'GAIN 385\n0 0\n180 50\n' "line 1: the gain has to be from -100 to 100 dBi"
+
+# Several patterns crash it in one screen. `early` does as it's loaded. `later` and `odd` both do for
+# Victim, one straight after the other, and then its pair with Wide needs the reloaded dish. `last`
+# does for Yonder, once more pairs have been judged.
+head -n 5 hops.csv > several.csv
+cat >> several.csv <<'END'
+Victim,28,4,C,0,0.2,50,dish,8000,20,D,0,0.3,50,dish,,
+W1,28,4,E,1,0,50,early,8000,20,F,1,0.1,50,dish,,
+W2,28,4,G,2,0,50,later,8000,20,H,2,0.1,50,dish,,
+W3,28,4,I,3,0,50,odd,8000,20,J,3,0.1,50,dish,,
+Wide,28,4,A,0,0,50,dish,8000,20,B,0,0.1,50,dish,,
+Yonder,28,4,K,4,0,50,dish,9500,20,L,4,0.1,50,last,,
+Zulu,28,4,M,5,0,50,dish,9500,20,N,5,0.1,50,dish,,
+END
+
+# Without the hops that use them, the same pairs are judged for the degraded receivers.
+grep -v ',early,\|,later,\|,odd,\|,last,' several.csv > hops.csv
+expect_exit 1
+[ "$(grep -c ': degraded by' out)" = 3 ] || fail "expected three degraded receivers"
+grep -v '^Receivers:\|^Pairs:' out | awk '
+  /^Victim/ { sub(/degraded by/, "degraded by at least"); totals = NR + 1 }
+  { print }
+  NR == totals { print "  3 of 4 pairs not judged" }' > expected
+cat >> expected <<'END'
+Not fully screened:
+  W1 at F, 8000 MHz: 2 of 4 pairs not judged
+  W2 at H, 8000 MHz: 2 of 4 pairs not judged
+  W3 at J, 8000 MHz: 2 of 4 pairs not judged
+  Wide at B, 8000 MHz: 3 of 4 pairs not judged
+  Yonder at L, 9500 MHz: 1 of 1 pair not judged
+
+Unusable antenna models:
+  early: its pattern failed again after reloading, and the log says why
+  later: its pattern failed again after reloading, and the log says why
+  odd: its pattern failed again after reloading, and the log says why
+  last: its pattern failed again after reloading, and the log says why
+
+Receivers: 3 degraded by more than 1 dB, 3 clear, 5 unknown
+Pairs: 13 judged, 13 not judged
+END
+
+mv several.csv hops.csv
+printf 'GAIN\n' > patterns/early.pat
+for model in later odd last; do printf 'GAIN 30\n0 0\n90 40\n' > "patterns/$model.pat"; done
+expect_exit 3
+diff expected out
+for model in early later odd last; do
+  [ "$(grep -cF "$model.pat, line" err)" = 2 ] || fail "expected two crashes for $model"
+done

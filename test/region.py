@@ -1,6 +1,6 @@
 #!/usr/bin/env python3
 """Runs the built program on made-up regions: two small ones beside a plain model, and a large one
-whose Python process is killed midway. An argument sets the large one's number of hops."""
+whose Python process is killed three times. An argument sets the large one's number of hops."""
 import csv
 import math
 import os
@@ -11,10 +11,15 @@ import subprocess
 import sys
 import time
 from collections import namedtuple
+from contextlib import suppress
 from pathlib import Path
 
 COMMAND = [os.environ["PROGRAM"], "hops.csv", "patterns"]
 UNUSABLE = ["bad-gain", "bad-table", "missing"]
+
+# Without --thorough, scripts get a development build, whose runtime prints this in a long screen.
+DEVELOPMENT_NOTE = re.compile(r"note: Testing a `guarded claim` in `Patterns` is slow, so this development build .*\n")
+
 End = namedtuple("End", "site latitude longitude height_m antenna frequency_mhz power_dbm")
 Hop = namedtuple("Hop", "name bandwidth noise_figure a b")
 Pair = namedtuple("Pair", "watts hop site meters transmit_angle receive_angle")
@@ -222,31 +227,36 @@ def check_killed_midway(hop_count):
     started = time.monotonic()
     undisturbed = subprocess.run(COMMAND, capture_output=True, text=True)
     seconds = time.monotonic() - started
-    assert (undisturbed.returncode, undisturbed.stderr) == (1, ""), undisturbed.stderr
+    assert (undisturbed.returncode, DEVELOPMENT_NOTE.sub("", undisturbed.stderr)) == (1, ""), undisturbed.stderr
     print(f"{hop_count} hops in {seconds:.1f} s.", undisturbed.stdout.splitlines()[-1])
 
     # A pipe would fill up while nobody reads it, and keep the program from ending.
     with open("out", "w") as out, open("err", "w") as err:
         run = subprocess.Popen(COMMAND, stdout=out, stderr=err)
+    killed = []
     try:
-        os.kill(busy_python(run), signal.SIGKILL)
+        for _ in range(3):
+            killed.append(busy_python(run, killed))
+            os.kill(killed[-1], signal.SIGKILL)
         run.wait()
     finally:
         run.kill()
     stderr = Path("err").read_text()
-    assert "starts a new one" in stderr, stderr
+    assert stderr.count("starts a new one") == 3, stderr
     assert run.returncode == 1 and Path("out").read_text() == undisturbed.stdout, stderr
 
 
-def busy_python(run):
-    """Waits until the program's Python process has worked for a quarter of a second, which is well
-    into the screen however loaded the machine is, and returns its id."""
+def busy_python(run, killed):
+    """Waits until a new Python process has worked for a quarter of a second, which is well past its
+    start however loaded the machine is, and returns its id."""
     while run.poll() is None:
-        for pid in descendants(run.pid):
-            name, _, rest = Path(f"/proc/{pid}/stat").read_text().rpartition(")")
-            user_ticks, system_ticks = map(int, rest.split()[11:13])
-            if "python" in name and user_ticks + system_ticks > os.sysconf("SC_CLK_TCK") / 4:
-                return pid
+        # A process that was killed may vanish as it's read.
+        with suppress(FileNotFoundError, ProcessLookupError):
+            for pid in set(descendants(run.pid)) - set(killed):
+                command, _, rest = Path(f"/proc/{pid}/stat").read_text().rpartition(")")
+                user_ticks, system_ticks = map(int, rest.split()[11:13])
+                if "python" in command and user_ticks + system_ticks > os.sysconf("SC_CLK_TCK") / 4:
+                    return pid
         time.sleep(0.02)
     raise AssertionError("the screen ended before it could be disturbed")
 
@@ -260,4 +270,4 @@ def descendants(pid):
 
 check_against_model()
 check_awkward_region()
-check_killed_midway(int(sys.argv[1]) if len(sys.argv) > 1 else 2000)
+check_killed_midway(int(sys.argv[1]) if len(sys.argv) > 1 else 4000)
