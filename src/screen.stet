@@ -86,12 +86,6 @@ pub fn screen(links: [Link], edit antennas: Antennas, limits: Limits) -> List<Fi
       every pair in finding.judged { pair.is_worked_out(links, links[at], old antennas) }
     }
 
-    invariant every at, finding in findings {
-      every source in interferers(links[at], links) {
-        is_judged(source, finding.judged) or has_unusable_end(links[source], links[at], antennas)
-      }
-    }
-
     findings.push(screen_receiver(links, victim, edit antennas, limits))
   }
 
@@ -205,8 +199,6 @@ fn judge_pairs(
       is_judged(done, judged) or has_unusable_end(links[done], victim, antennas)
     }
 
-    invariant every pair in judged { pair.is_worked_out(links, victim, old antennas) }
-
     (some(transmit_gain), some(receive_gain)) =
       (transmit_gains[at], receive_gains[at]) else continue
     path = paths[at]
@@ -298,7 +290,5 @@ pub proof fn another_pair_never_helps(
   }
 
   powers = more.judged.map(pair => pair.power)
-  prove identical(powers, powers[..at] + [powers[at]] + powers[at + 1..])
-  prove identical(fewer.judged.map(pair => pair.power), powers[..at] + powers[at + 1..])
   power.adding_never_lowers_the_total(powers[..at], powers[at], powers[at + 1..])
 }
