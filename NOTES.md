@@ -22,6 +22,7 @@
 - Discrimination is interpolated along a straight line, in decibels, between two rows.
 - No more power arrives than was sent, however close two antennas are. A transmitter in the very place of another hop's receiver is taken to be on both axes, with no loss.
 - A receiver whose judged pairs are already too much is reported as degraded by "at least" that, even if others are unjudged.
+- Two crashes in a row on one lookup set its model aside, even if the file is sound and Python was killed both times. Crashes on separate lookups don't add up.
 - Each pattern file is read once, at the start, so editing it doesn't affect a screen that's running. Its table is only parsed once a pair needs it, so a fault in a table that no pair needs isn't reported.
 - Nothing is saved between runs. If the screen itself is stopped, it has to start again.
 - The order of the rows doesn't change the report. Ties go by the hops' names.
