@@ -2,6 +2,7 @@
 """A call can also fail without ending Python, as when memory runs out. Nothing is reloaded then, so
 the screen asks the same pattern object again. This tries that on the Python module itself."""
 import io
+import itertools
 import sys
 from contextlib import redirect_stderr
 from pathlib import Path
@@ -51,5 +52,15 @@ def check_samples():
     assert outcome(sound, failing_read=3) == (40, [15, 50])
 
 
+def check_every_short_file():
+    """Wherever the failure comes, the retry gives just what an undisturbed pattern does."""
+    for size in range(6):
+        for lines in itertools.product(["GAIN 40", "0 0", "90 30", "180 50", "junk", "# note"], repeat=size):
+            undisturbed = outcome(lines, failing_read=0)
+            for failing_read in range(1, size + 1):
+                assert outcome(lines, failing_read) == undisturbed, (lines, failing_read)
+
+
 with mock.patch("os._exit", sys.exit):
+    check_every_short_file()
     check_samples()
