@@ -24,7 +24,7 @@ from bisect import bisect_right
 
 class AntennaPattern:
     def __init__(self, name, stream):
-        """`stream` is the file, open in binary mode, and `name` is for messages."""
+        """`stream` is the file, seekable and open in binary mode, and `name` is for messages."""
         self._name = name
         self._stream = stream
         self._lock = threading.Lock()
@@ -35,14 +35,16 @@ class AntennaPattern:
 
     def boresight_gain(self):
         with self._lock:
-            self._read_gain()
+            if self._gain is None:
+                self._read_gain()
         return self._gain
 
     def discrimination(self, angles):
         """Returns the discrimination at each angle, along a straight line between two rows."""
         with self._lock:
-            self._read_gain()
-            self._read_table()
+            if self._segments is None:
+                self._read_gain()
+                self._read_table()
 
         starts, segments = self._starts, self._segments
         values = []
@@ -55,8 +57,9 @@ class AntennaPattern:
         return values
 
     def _read_gain(self):
-        if self._gain is not None:
-            return
+        # An earlier read may have been cut short, as by a MemoryError.
+        self._stream.seek(0)
+        self._line_number = 0
         words = self._next_words()
         if len(words) != 2 or words[0].upper() != "GAIN":
             self._fatal("expected GAIN and a number")
@@ -65,8 +68,6 @@ class AntennaPattern:
             self._fatal("the gain has to be from -100 to 100 dBi")
 
     def _read_table(self):
-        if self._segments is not None:
-            return
         if self._next_row() != (0.0, 0.0):
             self._fatal("the table has to begin with 0 dB at 0 degrees")
 
@@ -82,8 +83,8 @@ class AntennaPattern:
         if start != 180.0:
             self._fatal("the table has to end at 180 degrees")
 
-        self._segments = segments
         self._starts = [segment[0] for segment in segments]
+        self._segments = segments
 
     def _next_row(self):
         words = self._next_words()
