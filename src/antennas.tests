@@ -60,3 +60,28 @@ test "a pattern that fails twice running is set aside, and isn't consulted again
 
   expect antennas.unusable.keys() == ["dish"]
 }
+
+// The real patterns, except that Python dies whenever it's handed the horn's file.
+type FatalHorn {}
+
+FatalHorn is Patterns {
+  fn load(self, file_name: Str, contents: [u8]) -> Pattern {
+    if file_name == "horn.pat" { panic("the library's process ended") }
+    Pattern.load(file_name, contents)
+  }
+
+  fn boresight_gain(self, pattern: Pattern) -> BoresightGain { pattern.boresight_gain() }
+
+  fn discrimination(self, pattern: Pattern, angles: [OffAxisAngle]) -> List<F64> {
+    pattern.discrimination(angles)
+  }
+}
+
+test "a file that crashes Python as it's handed over is set aside, and the others still answer" {
+  sim.allow_panics(2)
+  with Patterns = FatalHorn {} {
+    var antennas = Antennas.load("patterns", ["horn", "dish"])
+    expect antennas.gains_dbi([at("horn", 6.0), at("dish", 5.0)]) == [none, 25.0]
+    expect antennas.unusable.keys() == ["horn"]
+  }
+}
