@@ -61,26 +61,36 @@ test "a pattern that fails twice running is set aside, and isn't consulted again
   expect antennas.unusable.keys() == ["dish"]
 }
 
-// The real patterns, except that Python dies whenever it's handed the horn's file.
-type FatalHorn {}
+type Call = load | boresight_gain | discrimination
+
+// The real patterns, except that Python dies in one kind of call, whenever it's for the horn.
+type FatalHorn { fatal: Call }
+
+fn FatalHorn.enter(self, call: Call, is_horn: Bool) {
+  if is_horn and call == @fatal { panic("the library's process ended") }
+}
 
 FatalHorn is Patterns {
   fn load(self, file_name: Str, contents: [u8]) -> Pattern {
-    if file_name == "horn.pat" { panic("the library's process ended") }
+    @enter(:load, file_name == "horn.pat")
     Pattern.load(file_name, contents)
   }
 
-  fn boresight_gain(self, pattern: Pattern) -> BoresightGain { pattern.boresight_gain() }
+  fn boresight_gain(self, pattern: Pattern) -> BoresightGain {
+    @enter(:boresight_gain, pattern.boresight_gain() == 20.0)
+    pattern.boresight_gain()
+  }
 
   fn discrimination(self, pattern: Pattern, angles: [OffAxisAngle]) -> List<F64> {
+    @enter(:discrimination, pattern.boresight_gain() == 20.0)
     pattern.discrimination(angles)
   }
 }
 
-test "a file that crashes Python as it's handed over is set aside, and the others still answer" {
+test "whichever call a file crashes Python in, it's set aside, and the others still answer" {
   sim.allow_panics(2)
-  with Patterns = FatalHorn {} {
-    var antennas = Antennas.load("patterns", ["horn", "dish"])
+  with Patterns = FatalHorn { fatal: each(Call.all) } {
+    var antennas = Antennas.load("patterns", each(["horn", "dish"], ["dish", "horn"]))
     expect antennas.gains_dbi([at("horn", 6.0), at("dish", 5.0)]) == [none, 25.0]
     expect antennas.unusable.keys() == ["horn"]
   }
