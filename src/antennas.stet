@@ -68,13 +68,16 @@ pub fn Antennas.load(folder: Path, models: [Text]) -> Antennas {
 fn read_pattern(folder: Path, model: Str) -> List<u8> { io.read("{folder}/{model}.pat") }
 
 fn Antennas.add(edit self, model: Str, contents: [u8]) {
-  // A reload gets these same bytes, so a file that's edited overnight can't change a screen midway.
-  pattern = reopen.after_crash(() => Pattern.load("{model}.pat", contents))
-  boresight_gain = consult(model, () => pattern.boresight_gain()) else {
+  // `reopen` only works in main's own task, where a crash would end the screen. So it's only given
+  // a file that Python has already taken in once.
+  file_name = "{model}.pat"
+  boresight_gain = consult(model, () => Pattern.load(file_name, contents).boresight_gain()) else {
     @set_aside(model, keeps_failing)
     return
   }
 
+  // A reload gets these same bytes, so a file that's edited overnight can't change a screen midway.
+  pattern = reopen.after_crash(() => Pattern.load(file_name, contents))
   @usable[model] = Antenna { model: proof_only(model), pattern, boresight_gain }
 }
 

@@ -7,7 +7,7 @@ pub type BoresightGain = F64 where -100.0 <= it <= 100.0
 pub foreign type Pattern
 
 pub port Patterns {
-  // Parses nothing yet, so a malformed file can only crash the calls below.
+  // Parses nothing yet, though a file that's too large for Python can crash it.
   Pattern.load(file_name: Str, contents: [u8]) readonly -> Pattern
 
   Pattern.boresight_gain(self) readonly -> BoresightGain
