@@ -27,6 +27,15 @@ test "each angle is measured from its own antenna's aim" {
   expect line.receive_angle.is_near(90.0, 0.01)
 }
 
+test "a transmitter in the receiver's place is on both axes, from either side of the date line" {
+  links = links_of([
+    "V,28,4,A,10,179.9,50,dish,7000,20,Mast,10,180,50,dish,,",
+    "S,28,4,Mast,10,-180,50,dish,7000,20,C,10.1,-179.9,50,dish,,",
+  ])
+  expect path(source: links[1], victim: links[0])
+    == InterferencePath { meters: 0.0, transmit_angle: 0.0, receive_angle: 0.0 }
+}
+
 test "the power that arrives counts the gains, the loss and the overlap" {
   links = links_of([victim_row, "S,10,4,A,1,0,50,dish,7014,30,B,1,1,50,dish,,"])
 
