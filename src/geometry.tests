@@ -27,6 +27,14 @@ test "a hop may cross the date line" {
   expect off_axis_angle(antenna, aim, Position(0.0, -179.99, 0.0)) < 0.01
 }
 
+test "a place has one position, however it's written" (place: Place, longitude: Longitude) {
+  expect Position(place.latitude, -180.0, place.height)
+    == Position(place.latitude, 180.0, place.height)
+  for pole in [-90.0, 90.0] {
+    expect Position(pole, place.longitude, place.height) == Position(pole, longitude, place.height)
+  }
+}
+
 test "a target at the antenna itself is on its axis" (antenna: Place, aim: Place) {
   expect off_axis_angle(antenna.position(), aim.position(), antenna.position()) == 0.0
 }
