@@ -13,14 +13,16 @@ pub type OffAxisAngle = F64 where 0.0 <= it <= 180.0
 const equatorial_radius_m = 6_378_137.0
 const eccentricity_squared = 6.69437999014e-3
 
-// Meters from the center of the Earth. These axes need no special case for a pole or the date line.
+// Meters from the center of the Earth. With these axes, a path may cross a pole or the date line.
 pub type Position { x: F64, y: F64, z: F64 }
 
 type Vector { x: F64, y: F64, z: F64 }
 
 pub fn Position.new(latitude: Latitude, longitude: Longitude, height: Height) -> Position {
+  // A place on the date line or at a pole has several longitudes, which would round differently.
+  meridian = if longitude == -180.0 or latitude.abs() == 90.0 { 180.0 } else { longitude }
   north = latitude.to_radians()
-  east = longitude.to_radians()
+  east = meridian.to_radians()
   radius = equatorial_radius_m / (1.0 - eccentricity_squared * north.sin() * north.sin()).sqrt()
   from_axis = (radius + height) * north.cos()
   Position {

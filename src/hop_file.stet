@@ -4,7 +4,7 @@ import ./channels { Megahertz }
 import ./geometry { Height, Latitude, Longitude, Position }
 import ./hops { Dbm, End, Hop, Name, NoiseFigure, Station, Transmitter }
 
-// At a pole or on the date line, rounding puts two spellings of one place nanometers apart.
+// If a hop's ends were much closer than this, rounding would decide where its antennas point.
 const same_place_m = 0.001
 
 data Row {
