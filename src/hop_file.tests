@@ -35,6 +35,17 @@ test "a spreadsheet's line endings, spaces, blank rows and other columns are acc
   expect parse(text) == parse(hop_csv([valid]))
 }
 
+test "short blank rows, repeated other columns and spaces around quotes are accepted" {
+  text = each(
+    hop_csv([valid, "  "]),
+    hop_csv([",,,", valid]),
+    "{",".repeat(16)}\n{hop_csv([valid])}",
+    "{header},note,note\n{valid},x,y\n",
+    hop_csv([valid.replace("Mill", ` "Mill" `)]),
+  )
+  expect parse(text) == parse(hop_csv([valid]))
+}
+
 test "an end with no frequency and no power only receives" {
   expect parse(hop_csv([valid.replace("7300,23", ",")]))[0].b.transmitter is none
 }
