@@ -46,6 +46,47 @@ test "short blank rows, repeated other columns and spaces around quotes are acce
   expect parse(text) == parse(hop_csv([valid]))
 }
 
+// What a file may have besides its hops. A blank row is given by its number of commas.
+type Place = Int where 0 <= it <= 17
+type OtherColumn { place: Place, is_named: Bool }
+type RowLayout { blank_rows_before: List<Place>, is_quoted: Bool, is_spaced: Bool, is_crlf: Bool }
+
+fn RowLayout.lines(self, cells: [Text]) -> Text {
+  quote = if @is_quoted { `"` } else { "" }
+  space = if @is_spaced { " \t" } else { "" }
+  ending = if @is_crlf { "\r\n" } else { "\n" }
+  blank_rows = @blank_rows_before.map(commas => "{space}{",".repeat(commas)}{ending}")
+  row = cells.map(cell => "{space}{quote}{cell}{quote}{space}").join(",")
+  blank_rows.join("") + row + ending
+}
+
+test "blank rows, other columns and spaces change no hop, and no error's line" (
+  others: List<OtherColumn>,
+  first: RowLayout,
+  second: RowLayout,
+) {
+  var names: List<Text> = header.split(',').map(name => "{name}")
+  var cells: List<Text> = valid.split(',').map(cell => "{cell}")
+  for other in others {
+    names.insert(other.place, if other.is_named { "note" } else { "" })
+    cells.insert(other.place, if second.is_quoted { "a,\nb" } else { "a" })
+  }
+
+  text = first.lines(names) + second.lines(cells)
+  expect parse(text) == parse(hop_csv([valid]))
+  expect parse(first.lines(names) + second.lines([""])).is_empty()
+
+  line = text.count("\n") + second.blank_rows_before.size + 1
+  expect refusal(text + second.lines(cells)) == "line {line}: an earlier hop has the same name"
+}
+
+// Either could lose a transmitter without a word.
+test "a row of the wrong length is refused, and so is a repeat of a column that's needed" {
+  expect refusal_after(",7300,23", each("", ",7300,23,"))
+    == "a row has a different number of cells than the header, on line 2"
+  expect refusal("{header},b_power_dbm\n{valid},0\n") == "two columns have the same name, on line 1"
+}
+
 test "an end with no frequency and no power only receives" {
   expect parse(hop_csv([valid.replace("7300,23", ",")]))[0].b.transmitter is none
 }
