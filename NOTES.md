@@ -26,5 +26,5 @@
 - Each pattern file is read once, at the start, so editing it doesn't affect a screen that's running. Its table is only parsed once a pair needs it, so a fault in a table that no pair needs isn't reported.
 - Nothing is saved between runs. If the screen itself is stopped, it has to start again.
 - The order of the rows doesn't change the report. Ties go by the hops' names.
-- One wrong row refuses the whole hops file. That includes a hop with no transmitter, or with its ends less than a millimeter apart. Blank rows, other columns and spaces around a cell are ignored.
+- One wrong row refuses the whole hops file. That includes a hop with no transmitter, or with its ends less than a millimeter apart. Blank rows, other columns and spaces around a cell's text are ignored, but a space outside a cell's quotes is refused.
 - Heights are from -1,000 to 100,000 m, powers from -100 to 100 dBm, gains from -100 to 100 dBi, and noise figures from 0 to 100 dB. Frequencies and bandwidths are whole numbers of hertz, above 0 and up to 3,000 GHz.

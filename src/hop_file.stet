@@ -49,12 +49,12 @@ pub fn parse(text: Str) -> List<Hop> {
   claim if succeeds { have_distinct_names(result) }
 
   options = csv.RecordOptions { trim_cells: true }
-  var reader = csv.named_reader(text, ','), ids = Set<Text>(), all = List<Hop>()
+  tidy = without_clutter(text)
+  var reader = csv.named_reader(tidy, ','), ids = Set<Text>(), all = List<Hop>()
   while reader.next() {
     invariant every hop in all { ids.has(hop.id) }
     invariant have_distinct_names(all)
 
-    if reader.row.all(cell => cell.is_blank()) { continue }
     row = reader.decode<Row>(options)
     if ids.has(row.hop) { fail InvalidHop { line: reader.line, problem: :repeated_id } }
     ids.add(row.hop)
@@ -62,8 +62,42 @@ pub fn parse(text: Str) -> List<Hop> {
   }
 
   // Only decoding checks the header, and the wrong file mustn't pass for a region with no hops.
-  if all.is_empty() { _ = csv.decode<Row>(text, ',', options) }
+  if all.is_empty() { _ = csv.decode<Row>(tidy, ',', options) }
   all
+}
+
+// Rewrites the file without the harmless things that a named reader refuses: blank rows, and other
+// columns' repeated names. Each row stays on its line, for the messages.
+fn without_clutter(text: Str) -> Text {
+  var reader = csv.reader(text, ','), writer = csv.Writer.for_programs(',')
+  var tidy = "", line = 1
+  while reader.next() {
+    if reader.row.all(cell => cell.is_blank()) { continue }
+    if tidy.is_empty() {
+      writer.write_row(without_unused_repeats(reader.row))
+    } else {
+      writer.write_row(reader.row)
+    }
+
+    row = writer.take_text()
+    tidy.add("\n".repeat(reader.line - line) + row)
+    line = reader.line + row.count("\n")
+  }
+
+  tidy
+}
+
+// A repeat becomes a column with no name, unless it's one of a Row's, which has to be refused.
+fn without_unused_repeats(header: [Text]) -> List<Text> {
+  needed = csv.column_names<Row>()
+  var seen = Set<Text>(), names = List<Text>()
+  for name in header {
+    is_unused_repeat = seen.has(name.trim()) and not needed.has(name.trim())
+    names.push(if is_unused_repeat { "" } else { name })
+    seen.add(name.trim())
+  }
+
+  names
 }
 
 spec fn have_distinct_names(all: [Hop]) -> Bool {

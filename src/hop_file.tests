@@ -35,13 +35,12 @@ test "a spreadsheet's line endings, spaces, blank rows and other columns are acc
   expect parse(text) == parse(hop_csv([valid]))
 }
 
-test "short blank rows, repeated other columns and spaces around quotes are accepted" {
+test "short blank rows and repeated other columns are accepted" {
   text = each(
     hop_csv([valid, "  "]),
     hop_csv([",,,", valid]),
     "{",".repeat(16)}\n{hop_csv([valid])}",
     "{header},note,note\n{valid},x,y\n",
-    hop_csv([valid.replace("Mill", ` "Mill" `)]),
   )
   expect parse(text) == parse(hop_csv([valid]))
 }
@@ -56,7 +55,7 @@ fn RowLayout.lines(self, cells: [Text]) -> Text {
   space = if @is_spaced { " \t" } else { "" }
   ending = if @is_crlf { "\r\n" } else { "\n" }
   blank_rows = @blank_rows_before.map(commas => "{space}{",".repeat(commas)}{ending}")
-  row = cells.map(cell => "{space}{quote}{cell}{quote}{space}").join(",")
+  row = cells.map(cell => "{quote}{space}{cell}{space}{quote}").join(",")
   blank_rows.join("") + row + ending
 }
 
@@ -85,6 +84,11 @@ test "a row of the wrong length is refused, and so is a repeat of a column that'
   expect refusal_after(",7300,23", each("", ",7300,23,"))
     == "a row has a different number of cells than the header, on line 2"
   expect refusal("{header},b_power_dbm\n{valid},0\n") == "two columns have the same name, on line 1"
+}
+
+test "a quote after a space is refused, since two ditto marks would hide the hop between them" {
+  text = "{header}, owner\n{valid}, \"\n{valid.replace("H1", "H2")}, \"\n"
+  expect refusal(text).starts_with("an unquoted cell contains a quote, on line 2")
 }
 
 test "an end with no frequency and no power only receives" {
