@@ -69,9 +69,10 @@ fn run(options: Options) -> Outcome {
         :all_clear => every finding in findings {
           finding.unjudged_pairs == 0 and finding.degradation_db <= options.allowed
         }
-        :degraded => any finding in findings {
-          finding.verdict is :degraded and not (finding.degradation_db <= options.allowed)
-        }
+        :degraded => (every finding in findings { finding.unjudged_pairs == 0 })
+          and any finding in findings {
+            finding.verdict is :degraded and not (finding.degradation_db <= options.allowed)
+          }
         :incomplete => any finding in findings { finding.unjudged_pairs > 0 }
         :bad_input | :output_lost => false
       }
