@@ -31,6 +31,15 @@ table Outcome | exit_code: u8 {
 type Failure { outcome: Outcome, message: Text }
 
 fn read_links(file: cli.File) -> List<Link> {
+  // No hop that was read is left out.
+  claim if succeeds {
+    any hop_file.parse(_) returned all {
+      every hop in all {
+        every link in hop.links() { result.count_of(link) > 0 }
+      }
+    }
+  }
+
   text = io.read_text(file.path()) catch e { fail Failure { outcome: :bad_input, message: "{e}" } }
   all = hop_file.parse(text) catch e {
     fail Failure { outcome: :bad_input, message: "{file.text()}: {e}" }
@@ -76,6 +85,18 @@ fn run(options: Options) -> Outcome {
         :incomplete => any finding in findings { finding.unjudged_pairs > 0 }
         :bad_input | :output_lost => false
       }
+    }
+  }
+
+  // All that was read is screened, and the report is of that screen.
+  claim before screen.screen(screened, _, limits) {
+    limits.worst_count == options.worst
+      and any read_links(_) returned links { identical(screened, links) }
+  }
+
+  claim before report.text(reported_links, reported, _, allowed_db) {
+    allowed_db == options.allowed and any screen.screen(screened, _, _) returned findings {
+      identical(reported_links, screened) and identical(reported, findings)
     }
   }
 
