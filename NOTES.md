@@ -5,6 +5,9 @@
 - **Does polarization count?** The spec's hops have none, so every pair is taken as co-polarized. Two rows for the two polarizations of one path are screened against each other.
 - **Which file formats?** The spec names none, so the hops are a CSV file and each pattern is a small text file.
 - **What if a pattern file crashes Python every time?** Reloading can't mend it. The screen sets that model aside, judges all the other pairs, and lists the receivers that it couldn't finish.
+- **Does a kill of Python during start-up have to be survived?** Two moments aren't, as README.md says, and no judged pair is lost in either. The first comes before the program runs. Surviving the second would mean giving up `reopen`, and reloading the patterns by hand.
+- **May a cell of the hops file have a line break?** It may, between quotes, as CSV allows. So two stray quotes in a last column of remarks, such as ditto marks typed straight after a comma, make one cell of the rows between them, and those hops aren't screened. Refusing line breaks would stop that, but would also refuse a spreadsheet's remarks of several lines.
+- **May a model's name have a slash, or its file be a link to another folder?** Today either sets the model aside, so that a hops file can't have other files read. The planner has to rename the model, or copy the file in.
 
 ## Rules that always hold
 1. An off-axis angle is between 0 and 180 degrees.
