@@ -1,6 +1,6 @@
 // These tests run the real main, with the real Python module, on a simulated machine.
 import server/scenarios { CommandResult, run_command, start_command, write_file }
-import ./samples { dish, hop_csv, horn }
+import ./samples { dish, header, hop_csv, horn }
 
 // The first two are on one line and point the same way, so Behind's transmitter reaches Ahead's
 // receiver almost on both axes: 20 dBm, plus 60 dBi, less 139.82 dB for 33.4 km. The Earth's curve
@@ -81,6 +81,44 @@ fn refusal(message: Str) -> CommandResult {
   CommandResult { exit_code: 2, stderr: "hop-screen: {message}\n" }
 }
 
+// Three of the example's hops, of which NEW and H1 degrade each other by more than 25 dB.
+const h1 = "H1,28,4,Millbrook,51.000,-2.000,180,dish-1.8m,7442,24,"
+  + "Beacon Hill,51.020,-1.700,260,dish-1.8m,7596,24"
+
+const h3 = "H3,14,5,Castle Farm,50.900,-1.900,120,dish-0.6m,7477,18,"
+  + "Quarry,50.850,-1.750,170,dish-1.8m,7631,18"
+
+const new_hop = "NEW,28,4,Westmoor,50.985,-2.100,140,dish-0.6m,7456,27,"
+  + "Church End,51.010,-1.920,160,dish-0.6m,,"
+
+const small_dish = "GAIN 31\n0 0\n2.3 3\n6 16\n20 27\n60 36\n100 54\n180 56\n"
+const large_dish = "GAIN 40.5\n0 0\n0.8 3\n2 18\n5 26\n20 38\n60 46\n100 64\n180 66\n"
+
+fn with_example(hops_file: Str, scene: fn()) {
+  files: List<(Str, [u8])> = [
+    ("hops.csv", hops_file.bytes),
+    ("patterns/dish-0.6m.pat", small_dish.bytes),
+    ("patterns/dish-1.8m.pat", large_dish.bytes),
+  ]
+  scenarios.run(main, autostart: false, files: files, scene)
+}
+
+test "ditto marks that would hide a hop are refused, and so is a remark of two lines"
+    with scenarios {
+  (hops_file, line) = each(
+    ("{header},owner\n{h1},Northern Water\n{h3},\"\n{new_hop},\"\n", 3),
+    ("owner,{header}\nNorthern Water,{h1}\n\",{new_hop}\n\",{h3}\n", 3),
+    (hop_csv([h1, "", new_hop.replace("Westmoor", `"`), h3.replace("Castle Farm", `"`)]), 4),
+    ("{header},\"\n{new_hop},\"\n{h1},x\n", 1),
+    ("{header},remarks\r\n{h1},\"moved in 2026\nsee the letter\"\r\n{new_hop},none\r\n", 2),
+  )
+  with_example(hops_file, () => {
+    expect run_command("hops.csv patterns") == refusal(
+      "hops.csv: line {line}: a cell has a line break, and a stray quote may be the cause"
+    )
+  })
+}
+
 test "a report that can't be written isn't taken for a result" with scenarios {
   with_region([ahead], () => {
     process = start_command("hops.csv patterns")
@@ -109,10 +147,10 @@ test "the order of the ends, and of the rows, doesn't change the report" (grid: 
   }
 
   with_region([], () => {
-    write_file("hops.csv", samples.header + "\n" + rows.join("\n"))
+    write_file("hops.csv", header + "\n" + rows.join("\n"))
     first = run_command("hops.csv patterns --allowed 0")
     expect first.exit_code <= 1 and first.stderr == ""
-    write_file("hops.csv", samples.header + "\n" + shuffled.join("\n"))
+    write_file("hops.csv", header + "\n" + shuffled.join("\n"))
     expect run_command("hops.csv patterns --allowed 0") == first
   })
 }
