@@ -91,6 +91,68 @@ test "a quote after a space is refused, since two ditto marks would hide the hop
   expect refusal(text).starts_with("an unquoted cell contains a quote, on line 2")
 }
 
+// What may be typed into a cell that takes any text.
+table Typed | text: Str {
+  word      | "x"
+  ditto     | `"`
+  opening   | `"x`
+  closing   | `x"`
+  quoted    | `"x, ""y"""`
+}
+
+// Where it's typed: in a first or a last column of remarks, or as a site's name.
+type FreeColumn = first | site | last
+
+fn FreeColumn.line(self, cells: Str, typed: Typed) -> Text {
+  match self {
+    :first => "{typed.text},{cells}"
+    :site => cells.replace("Mill", typed.text)
+    :last => "{cells},{typed.text}"
+  }
+}
+
+// A row that's none is a blank line.
+test "in a file that's accepted, each line after the header is blank or one hop" (
+  column: FreeColumn,
+  heading: Typed,
+  rows: List<Typed?>,
+  is_crlf: Bool,
+) {
+  var lines: List<Text> = [column.line(header, heading)]
+  var ids = List<Text>()
+  for at, row in rows {
+    if row is some(typed) {
+      lines.push(column.line(valid.replace("H1", "H{at}"), typed))
+      ids.push("H{at}")
+    } else {
+      lines.push("")
+    }
+  }
+
+  hops = parse(lines.join(if is_crlf { "\r\n" } else { "\n" })) catch _ {
+    expect ([heading] + rows.filter_map(row => row)).any(typed => typed is not :word | :quoted)
+    return
+  }
+
+  expect hops.map(hop => hop.id) == ids
+}
+
+test "a line break in any cell is refused, with the line where the first such cell begins" {
+  var rows: List<List<Text>> = [
+    "{header},note",
+    ",".repeat(17),
+    "{valid},x",
+    "{valid.replace("H1", "H2")},x",
+  ].map(row => row.split(',').map(cell => "{cell}"))
+  (row, column) = (each(0..4), each(0..18))
+  rows[row][column] = "\"{rows[row][column]}{each("\n", "\r", "\r\n")}\""
+  rows[3][17] = "\"a later\nbreak\""
+
+  // The first line is empty, so that lines and rows don't have the same numbers.
+  expect refusal("\n" + rows.map(cells => cells.join(",")).join("\n"))
+    == "line {row + 2}: a cell has a line break, and a stray quote may be the cause"
+}
+
 test "an end with no frequency and no power only receives" {
   expect parse(hop_csv([valid.replace("7300,23", ",")]))[0].b.transmitter is none
 }
