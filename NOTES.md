@@ -6,7 +6,6 @@
 - **Which file formats?** The spec names none, so the hops are a CSV file and each pattern is a small text file.
 - **What if a pattern file crashes Python every time?** Reloading can't mend it. The screen sets that model aside, judges all the other pairs, and lists the receivers that it couldn't finish.
 - **Does a kill of Python during start-up have to be survived?** Two moments aren't, as README.md says, and no judged pair is lost in either. The first comes before the program runs. Surviving the second would mean giving up `reopen`, and reloading the patterns by hand.
-- **May a cell of the hops file have a line break?** It may, between quotes, as CSV allows. So two stray quotes in a last column of remarks, such as ditto marks typed straight after a comma, make one cell of the rows between them, and those hops aren't screened. Refusing line breaks would stop that, but would also refuse a spreadsheet's remarks of several lines.
 - **May a model's name have a slash, or its file be a link to another folder?** Today either sets the model aside, so that a hops file can't have other files read. The planner has to rename the model, or copy the file in.
 
 ## Rules that always hold
@@ -17,6 +16,7 @@
 5. A receiver is screened against every transmitter on an overlapping channel, but never against its own hop's.
 6. A crash in Python loses no pair that was already judged, and counts none twice.
 7. A receiver is never called clear while one of its pairs is unjudged.
+8. In a hops file that's accepted, every line after the header is either a blank row or exactly one hop, and that hop is screened.
 
 ## Other rules
 - Degradation is 10 log(1 + I/N), where N is thermal noise at 290 K in the hop's bandwidth, plus its noise figure. Exactly the allowed degradation is clear.
@@ -30,4 +30,5 @@
 - Nothing is saved between runs. If the screen itself is stopped, it has to start again.
 - The order of the rows doesn't change the report. Ties go by the hops' names.
 - One wrong row refuses the whole hops file. That includes a hop with no transmitter, or with its ends less than a millimeter apart. Blank rows, other columns and spaces around a cell's text are ignored, but a space outside a cell's quotes is refused.
+- A quote that's never closed, and a CR outside quotes with no LF after it, are refused in those words, and not as a line break in a cell.
 - Heights are from -1,000 to 100,000 m, powers from -100 to 100 dBm, gains from -100 to 100 dBi, and noise figures from 0 to 100 dB. Frequencies and bandwidths are whole numbers of hertz, above 0 and up to 3,000 GHz.

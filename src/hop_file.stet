@@ -30,6 +30,7 @@ data Row {
 Row is csv.Csv
 
 pub table Problem    | message: Str {
+  line_break         | "a cell has a line break, and a stray quote may be the cause"
   repeated_id        | "an earlier hop has the same name"
   same_site          | "both ends have the same site name"
   same_position      | "both ends are in the same place"
@@ -37,9 +38,9 @@ pub table Problem    | message: Str {
   no_transmitter     | "neither end has a transmitter"
 }
 
-pub data InvalidHop { line: Int, problem: Problem }
+pub data InvalidRow { line: Int, problem: Problem }
 
-InvalidHop is Shown {
+InvalidRow is Shown {
   fn text(self) -> Text { "line {@line}: {@problem.message}" }
 }
 
@@ -56,9 +57,9 @@ pub fn parse(text: Str) -> List<Hop> {
     invariant have_distinct_names(all)
 
     row = reader.decode<Row>(options)
-    if ids.has(row.hop) { fail InvalidHop { line: reader.line, problem: :repeated_id } }
+    if ids.has(row.hop) { fail InvalidRow { line: reader.line, problem: :repeated_id } }
     ids.add(row.hop)
-    all.push(row.to_hop() catch problem { fail InvalidHop { line: reader.line, problem } })
+    all.push(row.to_hop() catch problem { fail InvalidRow { line: reader.line, problem } })
   }
 
   // Only decoding checks the header, and the wrong file mustn't pass for a region with no hops.
@@ -68,10 +69,18 @@ pub fn parse(text: Str) -> List<Hop> {
 
 // Rewrites the file without the harmless things that a named reader refuses: blank rows, and other
 // columns' repeated names. Each row stays on its line, for the messages.
+//
+// Fails if any cell has a line break, since two stray quotes make one cell of the hops between
+// them.
 fn without_clutter(text: Str) -> Text {
   var reader = csv.reader(text, ','), writer = csv.Writer.for_programs(',')
   var tidy = "", line = 1
   while reader.next() {
+    // A row's first such cell always begins on the row's first line.
+    if reader.row.any(cell => cell.has('\n') or cell.has('\r')) {
+      fail InvalidRow { line: reader.line, problem: :line_break }
+    }
+
     if reader.row.all(cell => cell.is_blank()) { continue }
     if tidy.is_empty() {
       writer.write_row(without_unused_repeats(reader.row))
@@ -79,9 +88,8 @@ fn without_clutter(text: Str) -> Text {
       writer.write_row(reader.row)
     }
 
-    row = writer.take_text()
-    tidy.add("\n".repeat(reader.line - line) + row)
-    line = reader.line + row.count("\n")
+    tidy.add("\n".repeat(reader.line - line) + writer.take_text())
+    line = reader.line + 1
   }
 
   tidy

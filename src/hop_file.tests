@@ -31,7 +31,7 @@ test "each column goes to its end of the hop" {
 
 test "a spreadsheet's line endings, spaces, blank rows and other columns are accepted" {
   text =
-    "\u{feff}{header},\"licensed\nto\"\r\n{valid.replace(",", " , ")},Acme\r\n{",".repeat(17)}\r\n"
+    "\u{feff}{header},\"licensed to\"\r\n{valid.replace(",", " , ")},Acme\r\n{",".repeat(17)}\r\n"
   expect parse(text) == parse(hop_csv([valid]))
 }
 
@@ -68,7 +68,7 @@ test "blank rows, other columns and spaces change no hop, and no error's line" (
   var cells: List<Text> = valid.split(',').map(cell => "{cell}")
   for other in others {
     names.insert(other.place, if other.is_named { "note" } else { "" })
-    cells.insert(other.place, if second.is_quoted { "a,\nb" } else { "a" })
+    cells.insert(other.place, if second.is_quoted { `a, ""b""` } else { "a" })
   }
 
   text = first.lines(names) + second.lines(cells)
@@ -86,7 +86,7 @@ test "a row of the wrong length is refused, and so is a repeat of a column that'
   expect refusal("{header},b_power_dbm\n{valid},0\n") == "two columns have the same name, on line 1"
 }
 
-test "a quote after a space is refused, since two ditto marks would hide the hop between them" {
+test "a quote after a space is refused" {
   text = "{header}, owner\n{valid}, \"\n{valid.replace("H1", "H2")}, \"\n"
   expect refusal(text).starts_with("an unquoted cell contains a quote, on line 2")
 }

@@ -119,6 +119,31 @@ test "ditto marks that would hide a hop are refused, and so is a remark of two l
   })
 }
 
+const h1_and_new_degraded = """
+  NEW at Church End, 7456 MHz: degraded by 35.30 dB
+    interference -60.2 dBm from 1 transmitter, noise -95.5 dBm
+    hop  from         dBm  share   km  tx angle  rx angle
+    H1   Millbrook  -60.2   100%  5.7       5.1       1.2
+
+  H1 at Beacon Hill, 7442 MHz: degraded by 25.75 dB
+    interference -69.8 dBm from 1 transmitter, noise -95.5 dBm
+    hop  from        dBm  share    km  tx angle  rx angle
+    NEW  Westmoor  -69.8   100%  28.3       4.4       1.8
+
+  """
+
+test "a quoted cell may have commas and doubled quotes" with scenarios {
+  ditto = `""""`
+  hops_file = "{header},owner\n{h1},\"Northern Water, East\"\n{h3},{ditto}\n{new_hop},{ditto}\n"
+  with_example(hops_file, () => {
+    expect run_command("hops.csv patterns") == CommandResult {
+      exit_code: 1,
+      stdout: "{h1_and_new_degraded}\n"
+        + "Receivers: 2 degraded by more than 1 dB, 3 clear, 0 unknown\nPairs: 2 judged, 0 not judged\n",
+    }
+  })
+}
+
 test "a report that can't be written isn't taken for a result" with scenarios {
   with_region([ahead], () => {
     process = start_command("hops.csv patterns")
