@@ -21,9 +21,10 @@ fail() {
 }
 
 expect_exit() {
-  code=0
-  "$PROGRAM" hops.csv patterns > out 2> err || code=$?
-  [ "$code" = "$1" ] || fail "expected exit code $1, but got $code"
+  wanted=$1 code=0
+  shift
+  "$PROGRAM" hops.csv patterns "$@" > out 2> err || code=$?
+  [ "$code" = "$wanted" ] || fail "expected exit code $wanted, but got $code"
 }
 
 # The report should begin as it does without the hops that use the bad pattern.
@@ -116,3 +117,28 @@ diff expected out
 for model in early later odd last; do
   [ "$(grep -cF "$model.pat, line" err)" = 2 ] || fail "expected two crashes for $model"
 done
+
+# This slip for 3.5, if it were read as 35 dB, would clear two receivers that are badly degraded.
+head -n 1 hops.csv > slip.csv
+cat >> slip.csv <<'END'
+H1,28,4,Millbrook,51.000,-2.000,180,dish-1.8m,7442,24,Beacon Hill,51.020,-1.700,260,dish-1.8m,7596,24
+NEW,28,4,Westmoor,50.985,-2.100,140,dish-0.6m,7456,27,Church End,51.010,-1.920,160,dish-0.6m,,
+END
+cat > expected <<'END'
+Not fully screened:
+  H1 at Beacon Hill, 7442 MHz: 1 of 1 pair not judged
+  NEW at Church End, 7456 MHz: 1 of 1 pair not judged
+
+Unusable antenna models:
+  dish-0.6m: its pattern failed again after reloading, and the log says why
+
+Receivers: 0 degraded by more than 20 dB, 1 clear, 2 unknown
+Pairs: 0 judged, 2 not judged
+END
+
+mv slip.csv hops.csv
+printf 'GAIN 31\n0 0\n2.3 3_5\n6 16\n20 27\n60 36\n100 54\n180 56\n' > patterns/dish-0.6m.pat
+printf 'GAIN 40.5\n0 0\n0.8 3\n2 18\n5 26\n20 38\n60 46\n100 64\n180 66\n' > patterns/dish-1.8m.pat
+expect_exit 3 --allowed 20
+diff expected out
+grep -qF "dish-0.6m.pat, line 3: '3_5' isn't a number" err || fail "expected the slip to be named"
