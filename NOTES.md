@@ -27,6 +27,7 @@
 - A receiver whose judged pairs are already too much is reported as degraded by "at least" that, even if others are unjudged.
 - Two crashes in a row on one lookup set its model aside, even if the file is sound and Python was killed both times. Crashes on separate lookups don't add up.
 - Each pattern file is read once, at the start, so editing it doesn't affect a screen that's running. Its table is only parsed once a pair needs it, so a fault in a table that no pair needs isn't reported.
+- In a pattern, a number too large for a float, such as `1e999`, is malformed too. A byte-order mark at the start of any line is ignored, and isn't part of a number.
 - Nothing is saved between runs. If the screen itself is stopped, it has to start again.
 - The order of the rows doesn't change the report. Ties go by the hops' names.
 - One wrong row refuses the whole hops file. That includes a hop with no transmitter, or with its ends less than a millimeter apart. Blank rows, other columns and spaces around a cell's text are ignored, but a space outside a cell's quotes is refused.

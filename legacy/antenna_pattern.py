@@ -9,7 +9,8 @@ degrees, each with its discrimination in dB. A # begins a comment.
     180  65
 
 The angles rise from 0 to 180. The discrimination is 0 at first, and is never
-negative.
+negative. A number has an optional sign, the digits 0 to 9 with at most one
+point, and an optional exponent.
 
 Careful: this module treats a malformed file as fatal, as the batch scripts of
 its day did. It prints the reason and ends the whole process. A table is only
@@ -17,9 +18,13 @@ read when it's first consulted, so that can happen long after loading.
 """
 import math
 import os
+import re
 import sys
 import threading
 from bisect import bisect_right
+
+# float() takes more than this, such as 3_5 for 35, and the digits of other scripts.
+_NUMBER = re.compile(r"[+-]?([0-9]+(\.[0-9]*)?|\.[0-9]+)([eE][+-]?[0-9]+)?")
 
 
 class AntennaPattern:
@@ -104,10 +109,7 @@ class AntennaPattern:
         return []
 
     def _number(self, word):
-        try:
-            number = float(word)
-        except ValueError:
-            number = math.nan
+        number = float(word) if _NUMBER.fullmatch(word) else math.nan
         if not math.isfinite(number):
             self._fatal("%r isn't a number" % word)
         return number

@@ -182,6 +182,12 @@ test "a cell that's out of range is refused, with its column" {
   expect refusal_after("horn", " ") == "b_antenna: can't be blank, on line 2"
 }
 
+test "a slip in a number is refused, and not read as another number" {
+  slip = each("2_0", `"2,0"`, "\u{ff12}0")
+  expect refusal_after("7100,20", "7100,{slip}") == "a_power_dbm: must be a number, on line 2"
+  expect refusal_after("7100", slip).starts_with("a_frequency_mhz: must be a number")
+}
+
 test "the header is checked even if there are no hops" {
   expect refusal(hop_csv([])) == "accepted"
   expect refusal("hop\n") == "bandwidth_mhz: there's no column with this name, on line 1"

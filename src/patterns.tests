@@ -22,6 +22,13 @@ test "comments, blank lines, tabs and old encodings are accepted" {
   expect pattern.discrimination([90.0]) == [25.0]
 }
 
+test "a number may have a sign, leading zeros, a point at either end and an exponent" {
+  contents = "GAIN +31\n.0 0.\n2.3 3\n6 1.6e1\n20 270E-1\n060 36\n100 54\n1.8e+2 56\n"
+  pattern = Pattern.load("forms.pat", contents)
+  expect pattern.boresight_gain() == 31.0
+  expect pattern.discrimination([0.0, 6.0, 20.0, 60.0, 180.0]) == [0.0, 16.0, 27.0, 36.0, 56.0]
+}
+
 test "discrimination stays between the rows on either side" (
   at_60: u8,
   at_120: u8,
