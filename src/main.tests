@@ -144,6 +144,45 @@ test "a quoted cell may have commas and doubled quotes" with scenarios {
   })
 }
 
+test "a slash in a model is an underscore in its file's name, which models may share"
+    with scenarios {
+  slashed_h1 = h1.replace("180,dish-1.8m", "180,HP6/7/K").replace("dish-1.8m", "HP6_7_K")
+  with_example(hop_csv([slashed_h1, new_hop.replace("dish-0.6m", "SP2-7W/A")]), () => {
+    write_file("patterns/HP6_7_K.pat", large_dish)
+    write_file("patterns/SP2-7W_A.pat", small_dish)
+    expect run_command("hops.csv patterns") == CommandResult {
+      exit_code: 1,
+      stdout: "{h1_and_new_degraded}\n"
+        + "Receivers: 2 degraded by more than 1 dB, 1 clear, 0 unknown\nPairs: 2 judged, 0 not judged\n",
+    }
+  })
+}
+
+test "a model isn't looked for outside the folder, and is reported as it was written"
+    with scenarios {
+  with_example(hop_csv([h1, new_hop.replace("140,dish-0.6m", "140,../spare")]), () => {
+    write_file("spare.pat", small_dish)
+    result = run_command("hops.csv patterns")
+    expect result.exit_code == 3
+    expect result.stdout == """
+      NEW at Church End, 7456 MHz: degraded by 35.30 dB
+        interference -60.2 dBm from 1 transmitter, noise -95.5 dBm
+        hop  from         dBm  share   km  tx angle  rx angle
+        H1   Millbrook  -60.2   100%  5.7       5.1       1.2
+
+      Not fully screened:
+        H1 at Beacon Hill, 7442 MHz: 1 of 1 pair not judged
+
+      Unusable antenna models:
+        ../spare: "patterns/.._spare.pat": no such file or folder
+
+      Receivers: 1 degraded by more than 1 dB, 1 clear, 1 unknown
+      Pairs: 1 judged, 1 not judged
+
+      """
+  })
+}
+
 test "a report that can't be written isn't taken for a result" with scenarios {
   with_region([ahead], () => {
     process = start_command("hops.csv patterns")
