@@ -30,6 +30,41 @@ test "a model's name can't lead out of the folder" {
   expect Antennas.load("patterns", ["../outside"]).unusable.has("../outside")
 }
 
+table NamePart | in_model: Str | in_file: Str {
+  slash        | "/"           | "_"
+  underscore   | "_"           | "_"
+  backslash    | `\`           | `\`
+  dot          | "."           | "."
+  up           | "../"         | ".._"
+  folder       | "patterns"    | "patterns"
+  dish         | "dish"        | "dish"
+  accent       | "é "          | "é "
+}
+
+type ModelName = List<NamePart> where 1 <= it.size <= 8
+
+test "whatever a model is called, its pattern is the one file of that name in the folder" (
+  name: ModelName,
+) {
+  model = name.map(part => part.in_model).join("")
+  file_name = "{name.map(part => part.in_file).join("")}.pat"
+
+  // Many names would lead to one of these, if they were taken as paths.
+  for decoy in ["dish.pat", "patterns.pat", "patterns/dish/dish.pat"] {
+    Fs.files[decoy] = copy samples.dish.bytes
+  }
+
+  _ = Fs.files.swap_remove("patterns/{file_name}")
+  expect Antennas.load("patterns", [model]).unusable.keys() == [model]
+
+  Fs.files["patterns/{file_name}"] = copy samples.horn.bytes
+  var antennas = Antennas.load("patterns", [model])
+  expect antennas.gains_dbi([at(model, 90.0)]) == [5.0]
+
+  // Python's messages have to name the file that the planner should open.
+  expect Patterns.load.calls.all(call => call.args.file_name == file_name)
+}
+
 // A bad answer panics just as a crash does. A real crash would end the test, so test/crashes.sh has
 // those.
 test "a bad answer is never used, and the call is made again" {
