@@ -6,7 +6,6 @@
 - **Which file formats?** The spec names none, so the hops are a CSV file and each pattern is a small text file.
 - **What if a pattern file crashes Python every time?** Reloading can't mend it. The screen sets that model aside, judges all the other pairs, and lists the receivers that it couldn't finish.
 - **Does a kill of Python during start-up have to be survived?** Two moments aren't, as README.md says, and no judged pair is lost in either. The first comes before the program runs. Surviving the second would mean giving up `reopen`, and reloading the patterns by hand.
-- **May a model's name have a slash, or its file be a link to another folder?** Today either sets the model aside, so that a hops file can't have other files read. The planner has to rename the model, or copy the file in.
 
 ## Rules that always hold
 1. An off-axis angle is between 0 and 180 degrees.
@@ -17,6 +16,7 @@
 6. A crash in Python loses no pair that was already judged, and counts none twice.
 7. A receiver is never called clear while one of its pairs is unjudged.
 8. In a hops file that's accepted, every line after the header is either a blank row or exactly one hop, and that hop is screened.
+9. No model's name makes the screen read a file outside the patterns folder.
 
 ## Other rules
 - Degradation is 10 log(1 + I/N), where N is thermal noise at 290 K in the hop's bandwidth, plus its noise figure. Exactly the allowed degradation is clear.

@@ -44,8 +44,8 @@ pub spec fn Antennas.follows(self, earlier: Antennas) -> Bool {
     }
 }
 
-// Loads MODEL.pat from the folder for each model. One bad file shouldn't cost a night's run, so its
-// model is set aside.
+// Loads each model's file from the folder. One bad file shouldn't cost a night's run, so its model
+// is set aside.
 pub fn Antennas.load(folder: Path, models: [Text]) -> Antennas {
   claim every model in models { result.usable.has(model) or result.unusable.has(model) }
   claim before Antennas.set_aside(_, model, _) {
@@ -65,12 +65,15 @@ pub fn Antennas.load(folder: Path, models: [Text]) -> Antennas {
   antennas
 }
 
-fn read_pattern(folder: Path, model: Str) -> List<u8> { io.read("{folder}/{model}.pat") }
+// A Path lets data fill only one name, and follows no link out of the folder.
+fn read_pattern(folder: Path, model: Str) -> List<u8> { io.read("{folder}/{file_name_of(model)}") }
+
+fn file_name_of(model: Str) -> Text { "{model.replace("/", "_")}.pat" }
 
 fn Antennas.add(edit self, model: Str, contents: [u8]) {
   // `reopen` only works in main's own task, where a crash would end the screen. So it's only given
   // a file that Python has already taken in once.
-  file_name = "{model}.pat"
+  file_name = file_name_of(model)
   boresight_gain = consult(model, () => Pattern.load(file_name, contents).boresight_gain()) else {
     @set_aside(model, keeps_failing)
     return
