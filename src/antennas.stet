@@ -48,6 +48,7 @@ pub spec fn Antennas.follows(self, earlier: Antennas) -> Bool {
 // is set aside.
 pub fn Antennas.load(folder: Path, models: [Text]) -> Antennas {
   claim every model in models { result.usable.has(model) or result.unusable.has(model) }
+  claim never uses files except [read_pattern]
   claim before Antennas.set_aside(_, model, _) {
     read_pattern(_, model) failed _ or last consult<BoresightGain>(model, _) returned none
   }
@@ -68,7 +69,12 @@ pub fn Antennas.load(folder: Path, models: [Text]) -> Antennas {
 // A Path lets data fill only one name, and follows no link out of the folder.
 fn read_pattern(folder: Path, model: Str) -> List<u8> { io.read("{folder}/{file_name_of(model)}") }
 
-fn file_name_of(model: Str) -> Text { "{model.replace("/", "_")}.pat" }
+fn file_name_of(model: Str) -> Text {
+  // Whatever the model is called, this is one name, and is never . or ..
+  claim not result.has('/') and result.ends_with(".pat")
+
+  "{model.replace("/", "_")}.pat"
+}
 
 fn Antennas.add(edit self, model: Str, contents: [u8]) {
   // `reopen` only works in main's own task, where a crash would end the screen. So it's only given
