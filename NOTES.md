@@ -1,11 +1,7 @@
 # Notes
 
 ## Open questions
-- **Which path loss?** The spec says only "path loss", and gives no terrain. The screen uses free-space loss along the straight line between two antennas, even beyond the horizon. So it reports hops that terrain would protect, and a planner has to clear those with a path profile.
-- **Does polarization count?** The spec's hops have none, so every pair is taken as co-polarized. Two rows for the two polarizations of one path are screened against each other.
-- **Which file formats?** The spec names none, so the hops are a CSV file and each pattern is a small text file.
-- **What if a pattern file crashes Python every time?** Reloading can't mend it. The screen sets that model aside, judges all the other pairs, and lists the receivers that it couldn't finish.
-- **Does a kill of Python during start-up have to be survived?** Two moments aren't, as README.md says, and no judged pair is lost in either. The first comes before the program runs. Surviving the second would mean giving up `reopen`, and reloading the patterns by hand.
+None.
 
 ## Rules that always hold
 1. An off-axis angle is between 0 and 180 degrees.
@@ -20,6 +16,8 @@
 
 ## Other rules
 - Degradation is 10 log(1 + I/N), where N is thermal noise at 290 K in the hop's bandwidth, plus its noise figure. Exactly the allowed degradation is clear.
+- Path loss is free-space loss along the straight line between two antennas, even beyond the horizon. So the screen reports hops that terrain would protect.
+- Every pair is taken as co-polarized. Two rows for the two polarizations of one path are screened against each other.
 - A transmitter's power is spread evenly over its channel, and a receiver takes in the part that's inside its own. Channels that only touch don't overlap.
 - An antenna points at the other end of its hop, and its pattern is the same all around that axis. Angles are measured in three dimensions, so heights and the Earth's curve count.
 - Discrimination is interpolated along a straight line, in decibels, between two rows.
