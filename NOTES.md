@@ -11,8 +11,11 @@ None.
 5. A receiver is screened against every transmitter on an overlapping channel, but never against its own hop's.
 6. A crash in Python loses no pair that was already judged, and counts none twice.
 7. A receiver is never called clear while one of its pairs is unjudged.
-8. In a hops file that's accepted, every line after the header is either a blank row or exactly one hop, and that hop is screened.
+8. In a hops file that's accepted, every line after the header is either a blank row or exactly one hop, and a plain screen screens that hop. In a proposal, every such line is a blank row or exactly one action, and that action is carried out.
 9. No model's name makes the screen read a file outside the patterns folder.
+10. A proposal never gets exit code 0 if a plain screen would call some receiver clear before it, but degraded or unknown after.
+11. Every degradation in a proposal's report is the one that a plain screen of that region works out for that receiver.
+12. A proposal that only withdraws hops, or changes them to what they already are, harms nothing, even with 0 dB allowed.
 
 ## Other rules
 - Degradation is 10 log(1 + I/N), where N is thermal noise at 290 K in the hop's bandwidth, plus its noise figure. Exactly the allowed degradation is clear.
@@ -31,3 +34,8 @@ None.
 - One wrong row refuses the whole hops file. That includes a hop with no transmitter, or with its ends less than a millimeter apart. Blank rows, other columns and spaces around a cell's text are ignored, but a space outside a cell's quotes is refused.
 - A quote that's never closed, and a CR outside quotes with no LF after it, are refused in those words, and not as a line break in a cell.
 - Heights are from -1,000 to 100,000 m, powers from -100 to 100 dBm, gains from -100 to 100 dBi, and noise figures from 0 to 100 dB. Frequencies and bandwidths are whole numbers of hertz, above 0 and up to 3,000 GHz.
+- A proposal needs all of a hops file's columns, even if it only withdraws. A withdrawal's other cells may hold anything but a line break. Actions are in lower case.
+- An end that only transmitted before a change, and receives after it, is a new receiver. So is one whose site is renamed.
+- A receiver that a proposal removes gets no verdict, and its pairs aren't counted, even before.
+- A rise of exactly the allowed degradation doesn't harm a receiver that was degraded already.
+- With a proposal, the models of the licensed hops are loaded first, even those of withdrawn hops, and then the proposal's. Unusable ones are listed in the order that they were set aside.
