@@ -1,8 +1,10 @@
-// Reads the CSV file that lists a region's hops.
+// Reads the CSV files that list a region's hops, and a proposal's.
 import csv
+import format
 import ./channels { Megahertz }
 import ./geometry { Height, Latitude, Longitude, Position }
 import ./hops { Dbm, End, Hop, Name, NoiseFigure, Station, Transmitter }
+import ./proposal { Proposal }
 
 // If a hop's ends were much closer than this, rounding would decide where its antennas point.
 const same_place_m = 0.001
@@ -29,6 +31,15 @@ data Row {
 
 Row is csv.Csv
 
+type Action = add | change | withdraw
+
+// A proposal needs all of these columns, but a withdrawal only uses an ActionRow's cells.
+data ProposalColumns { row: format.Flat<Row>, action: Action }
+data ActionRow { action: Action, hop: Name }
+
+ProposalColumns is csv.Csv
+ActionRow is csv.Csv
+
 pub table Problem    | message: Str {
   line_break         | "a cell has a line break, and a stray quote may be the cause"
   repeated_id        | "an earlier hop has the same name"
@@ -36,6 +47,8 @@ pub table Problem    | message: Str {
   same_position      | "both ends are in the same place"
   half_a_transmitter | "an end needs both a frequency and a power, or neither"
   no_transmitter     | "neither end has a transmitter"
+  already_licensed   | "a hop with this name is already licensed, so it can't be added"
+  not_licensed       | "no licensed hop has this name, so it can't be changed or withdrawn"
 }
 
 pub data InvalidRow { line: Int, problem: Problem }
@@ -44,13 +57,19 @@ InvalidRow is Shown {
   fn text(self) -> Text { "line {@line}: {@problem.message}" }
 }
 
+pub data EmptyProposal {}
+
+EmptyProposal is Shown {
+  fn text(self) -> Text { "the proposal has no hops" }
+}
+
 // Refuses the whole file if any row is wrong, since a hop that was left out could be an interferer.
 pub fn parse(text: Str) -> List<Hop> {
   // The screen tells a hop's own transmitters by its name, so a namesake's would be passed over.
   claim if succeeds { have_distinct_names(result) }
 
   options = csv.RecordOptions { trim_cells: true }
-  tidy = without_clutter(text)
+  tidy = without_clutter(text, csv.column_names<Row>())
   var reader = csv.named_reader(tidy, ','), ids = Set<Text>(), all = List<Hop>()
   while reader.next() {
     invariant every hop in all { ids.has(hop.id) }
@@ -59,7 +78,7 @@ pub fn parse(text: Str) -> List<Hop> {
     row = reader.decode<Row>(options)
     if ids.has(row.hop) { fail InvalidRow { line: reader.line, problem: :repeated_id } }
     ids.add(row.hop)
-    all.push(row.to_hop() catch problem { fail InvalidRow { line: reader.line, problem } })
+    all.push(row.to_hop_on(reader.line))
   }
 
   // Only decoding checks the header, and the wrong file mustn't pass for a region with no hops.
@@ -67,12 +86,42 @@ pub fn parse(text: Str) -> List<Hop> {
   all
 }
 
+// A proposal is a hops file with one more column, and each name in it has to suit its action.
+pub fn parse_proposal(text: Str, licensed: [Hop]) -> Proposal {
+  options = csv.RecordOptions { trim_cells: true }
+  tidy = without_clutter(text, csv.column_names<ProposalColumns>())
+
+  // A withdrawal isn't decoded as a Row, so the header has to be checked by itself.
+  (through_header, _) = tidy.cut_text("\r\n")
+  _ = csv.decode<ProposalColumns>(through_header, ',', options)
+
+  licensed_ids = Set.of(licensed.map(hop => hop.id))
+  var reader = csv.named_reader(tidy, ','), ids = Set<Text>(), proposed = Proposal {}
+  while reader.next() {
+    line = reader.line
+    ActionRow { action, hop } = reader.decode<ActionRow>(options)
+    if ids.has(hop) { fail InvalidRow { line, problem: :repeated_id } }
+    ids.add(hop)
+    match (action, licensed_ids.has(hop)) {
+      (:add, false) => proposed.added.push(reader.decode<Row>(options).to_hop_on(line))
+      (:change, true) => proposed.changed.push(reader.decode<Row>(options).to_hop_on(line))
+      (:withdraw, true) => proposed.withdrawn.push(hop)
+      (:add, true) => fail InvalidRow { line, problem: :already_licensed }
+      (:change | :withdraw, false) => fail InvalidRow { line, problem: :not_licensed }
+    }
+  }
+
+  if ids.is_empty() { fail EmptyProposal {} }
+  proposed
+}
+
 // Rewrites the file without the harmless things that a named reader refuses: blank rows, and other
-// columns' repeated names. Each row stays on its line, for the messages.
+// columns' repeated names. Each row stays on its line, for the messages, and only rows end in CR
+// LF.
 //
 // Fails if any cell has a line break, since two stray quotes make one cell of the hops between
 // them.
-fn without_clutter(text: Str) -> Text {
+fn without_clutter(text: Str, needed_columns: [Text]) -> Text {
   var reader = csv.reader(text, ','), writer = csv.Writer.for_programs(',')
   var tidy = "", line = 1
   while reader.next() {
@@ -83,7 +132,7 @@ fn without_clutter(text: Str) -> Text {
 
     if reader.row.all(cell => cell.is_blank()) { continue }
     if tidy.is_empty() {
-      writer.write_row(without_unused_repeats(reader.row))
+      writer.write_row(without_unused_repeats(reader.row, needed_columns))
     } else {
       writer.write_row(reader.row)
     }
@@ -95,9 +144,8 @@ fn without_clutter(text: Str) -> Text {
   tidy
 }
 
-// A repeat becomes a column with no name, unless it's one of a Row's, which has to be refused.
-fn without_unused_repeats(header: [Text]) -> List<Text> {
-  needed = csv.column_names<Row>()
+// A repeat becomes a column with no name, unless it's a needed one, which has to be refused.
+fn without_unused_repeats(header: [Text], needed: [Text]) -> List<Text> {
   var seen = Set<Text>(), names = List<Text>()
   for name in header {
     is_unused_repeat = seen.has(name.trim()) and not needed.has(name.trim())
@@ -112,6 +160,10 @@ spec fn have_distinct_names(all: [Hop]) -> Bool {
   every i in 0..all.size {
     every j in 0..i { all[j].id != all[i].id }
   }
+}
+
+fn Row.to_hop_on(self, line: Int) -> Hop {
+  @to_hop() catch problem { fail InvalidRow { line, problem } }
 }
 
 fn Row.to_hop(self) -> Hop {

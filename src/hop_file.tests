@@ -1,4 +1,4 @@
-import ./samples { header, hop_csv }
+import ./samples { header, hop_csv, proposal_csv, withdrawal }
 
 const valid = "H1,28,4,Mill,50,8,120,dish,7100,20,Farm,50.1,8,140,horn,7300,23"
 
@@ -198,4 +198,97 @@ test "a damaged file is read or refused, and never panics" (position: u16, new_b
   var bytes = hop_csv([valid, valid.replace("H1", "H2")]).into_bytes()
   bytes[Int(position) % bytes.size] = new_byte
   _ = refusal(bytes.utf8_lossy())
+}
+
+fn row_named(id: Str) -> Text { valid.replace("H1", id) }
+
+// H1 and H2 are licensed.
+fn proposal_in(text: Str) -> Proposal {
+  parse_proposal(text, parse(hop_csv([valid, row_named("H2")])))
+}
+
+fn proposal_refusal(text: Str) -> Text {
+  _ = proposal_in(text) catch e { return "{e}" }
+  "accepted"
+}
+
+test "a proposal adds, changes and withdraws hops" {
+  louder = valid.replace("7100,20", "7100,25")
+  expect proposal_in(proposal_csv([withdrawal("H2"), "add,{row_named("H3")}", "change,{louder}"]))
+    == Proposal {
+      added: parse(hop_csv([row_named("H3")])),
+      changed: parse(hop_csv([louder])),
+      withdrawn: ["H2"],
+    }
+}
+
+test "only a withdrawal's name is used" {
+  row = each(valid, valid.replace("Farm", "Mill"), "H1{",junk".repeat(16)}")
+  expect proposal_in(proposal_csv(["withdraw,{row}"])) == Proposal { withdrawn: ["H1"] }
+}
+
+test "a proposal may be laid out as any hops file may" {
+  text =
+    "\u{feff}\r\n,,\r\nnote,{header}, action ,note\r\n\r\nx,{valid.replace(",", " , ")}, change ,y"
+  expect proposal_in(text) == Proposal { changed: parse(hop_csv([valid])) }
+}
+
+test "any other action is refused, with its line" {
+  action = each("", "Add", "ADD", "remove", "added", "0")
+  message = proposal_refusal(proposal_csv([withdrawal("H2"), "{action},{row_named("H3")}"]))
+  expect message.starts_with("action: ") and message.contains("on line 3")
+}
+
+test "a name that doesn't suit its action is refused, with its line" {
+  expect proposal_refusal(proposal_csv(["", "add,{valid}"]))
+    == "line 3: a hop with this name is already licensed, so it can't be added"
+  expect proposal_refusal(proposal_csv([each("change,{row_named("H3")}", withdrawal("h1"))]))
+    == "line 2: no licensed hop has this name, so it can't be changed or withdrawn"
+  expect proposal_refusal(proposal_csv([withdrawal(" ")])) == "hop: can't be blank, on line 2"
+}
+
+test "a name can't be given twice, whatever its actions" {
+  (first, id) = each(("add", "H3"), ("change", "H1"), ("withdraw", "H1"))
+  second = each(Action.all).name
+  expect proposal_refusal(proposal_csv(["{first},{row_named(id)}", "{second},{row_named(id)}"]))
+    == "line 3: an earlier hop has the same name"
+}
+
+test "a proposal with no hops is refused" {
+  expect proposal_refusal(proposal_csv([each("", ",,,")])) == "the proposal has no hops"
+  expect proposal_refusal("") == "hop: there's no column with this name, on line 1"
+}
+
+test "a proposal's row is refused just as a hops file's is" {
+  (action, id) = each(("add", "H3"), ("change", "H1"))
+  (before, after) = each(
+    ("Farm", "Mill"),
+    ("7100", ""),
+    ("50.1", "90.1"),
+    (",7300,23", ""),
+    ("Mill", "\"Mill\nLane\""),
+  )
+  row = row_named(id).replace(before, after)
+  expect refusal(hop_csv([row])) != "accepted"
+  expect proposal_refusal(proposal_csv(["{action},{row}"])) == refusal(hop_csv([row]))
+}
+
+test "ditto marks can't hide a row between two withdrawals" {
+  rows = ["{withdrawal("H1")}\"", "add,{row_named("H3")}", "{withdrawal("H2")}\""]
+  expect proposal_refusal(proposal_csv(rows))
+    == "line 2: a cell has a line break, and a stray quote may be the cause"
+}
+
+test "a proposal needs each column once, even if it only withdraws" {
+  expect proposal_refusal("\r\naction,hop\r\nwithdraw,H1\r\n")
+    == "bandwidth_mhz: there's no column with this name, on line 2"
+  expect proposal_refusal(hop_csv([valid])) == "action: there's no column with this name, on line 1"
+  expect proposal_refusal("action,{header},action\n{withdrawal("H1")},add\n")
+    == "two columns have the same name, on line 1"
+  expect proposal_refusal("action,{header}, action\n{withdrawal("H1")},add\n")
+    == " action: appears twice, on line 2"
+}
+
+test "in a hops file, actions are just other columns" {
+  expect parse("action,{header},action\nwithdraw,{valid},x\n") == parse(hop_csv([valid]))
 }

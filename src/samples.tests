@@ -26,3 +26,8 @@ pub fn disk_with_patterns() -> FakeDisk {
   disk.files["patterns/horn.pat"] = copy horn.bytes
   disk
 }
+
+// Each row begins with its action.
+pub fn proposal_csv(rows: [Str]) -> Text { "action,{hop_csv(rows)}" }
+
+pub fn withdrawal(id: Str) -> Text { "withdraw,{id}{",".repeat(16)}" }
