@@ -63,6 +63,12 @@ pub fn Hop.links(self) -> List<Link> {
   links
 }
 
+// Returns a region's links, by hop and then by the receiver's site. Sorting keeps the order of the
+// rows from changing a sum's rounding, or the order of a tie.
+pub fn sorted_links(all: [Hop]) -> List<Link> {
+  all.sorted_by(hop => hop.id[..]).flat_map(hop => hop.links())
+}
+
 // The link carries `from`'s own frequency and power to `to`, with the hop's bandwidth and noise.
 spec fn Hop.sends(self, link: Link, from: End, to: End) -> Bool {
   from.transmitter is some(transmitter)

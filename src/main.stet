@@ -45,8 +45,7 @@ fn read_links(file: cli.File) -> List<Link> {
     fail Failure { outcome: :bad_input, message: "{file.text()}: {e}" }
   }
 
-  // Sorting keeps the order of the rows from changing a sum's rounding, or the order of a tie.
-  all.sorted_by(hop => hop.id[..]).flat_map(hop => hop.links())
+  hops.sorted_links(all)
 }
 
 fn load_antennas(folder: cli.File, links: [Link]) -> Antennas {

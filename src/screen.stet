@@ -92,7 +92,7 @@ pub fn screen(links: [Link], edit antennas: Antennas, limits: Limits) -> List<Fi
   findings
 }
 
-fn screen_receiver(
+pub fn screen_receiver(
   links: [Link],
   victim: Size,
   edit antennas: Antennas,
