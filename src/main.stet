@@ -1,23 +1,30 @@
-// hop-screen HOPS PATTERNS [--allowed DB] [--worst N]
+// hop-screen HOPS PATTERNS [--allowed DB] [--worst N] [--proposal FILE]
 import cli
 import io
 import system
 import ./antennas { Antennas }
 import ./hop_file
-import ./hops { Link }
+import ./hops { Hop, Link }
+import ./impact { Assessment, Regions }
+import ./proposal { Proposal }
 import ./report
 import ./screen { AllowedDecibels, Finding, Limits, WorstCount }
 
 // Screens every pair of hops in a region for interference.
 data Options {
-  hops: cli.File,                  // the CSV file of hops
-  patterns: cli.File,              // the folder that has a MODEL.pat for each antenna model
+  hops: cli.File,  // the CSV file of hops
+  patterns: cli.File,  // the folder that has a MODEL.pat for each antenna model
   allowed: AllowedDecibels = 1.0,  // how far a receiver's threshold may degrade
-  worst: WorstCount = 3,           // how many contributors to name for each receiver
+  worst: WorstCount = 3,  // how many contributors to name for each receiver
+  proposal: cli.File?,  // report only what this CSV file of additions, changes and withdrawals does
 }
 
 Options is cli.Cli {
-  hops as "HOPS", patterns as "PATTERNS", allowed as "--allowed DB", worst as "--worst N"
+  hops as "HOPS",
+  patterns as "PATTERNS",
+  allowed as "--allowed DB",
+  worst as "--worst N",
+  proposal as "--proposal FILE"
 }
 
 table Outcome | exit_code: u8 {
@@ -40,12 +47,25 @@ fn read_links(file: cli.File) -> List<Link> {
     }
   }
 
-  text = io.read_text(file.path()) catch e { fail Failure { outcome: :bad_input, message: "{e}" } }
-  all = hop_file.parse(text) catch e {
-    fail Failure { outcome: :bad_input, message: "{file.text()}: {e}" }
-  }
+  hops.sorted_links(read_hops(file))
+}
 
-  hops.sorted_links(all)
+fn read_hops(file: cli.File) -> List<Hop> {
+  text = read_text(file)
+  hop_file.parse(text) catch e { fail refusal_of(file, "{e}") }
+}
+
+fn read_proposal(file: cli.File, licensed: [Hop]) -> Proposal {
+  text = read_text(file)
+  hop_file.parse_proposal(text, licensed) catch e { fail refusal_of(file, "{e}") }
+}
+
+fn read_text(file: cli.File) -> Text {
+  io.read_text(file.path()) catch e { fail Failure { outcome: :bad_input, message: "{e}" } }
+}
+
+fn refusal_of(file: cli.File, reason: Str) -> Failure {
+  Failure { outcome: :bad_input, message: "{file.text()}: {reason}" }
 }
 
 fn load_antennas(folder: cli.File, links: [Link]) -> Antennas {
@@ -103,16 +123,38 @@ fn run(options: Options) -> Outcome {
   var models = load_antennas(options.patterns, links)
   limits = Limits { allowed_db: options.allowed, worst_count: options.worst }
   findings = screen.screen(links, edit models, limits)
-  io.write_stdout(report.text(links, findings, models.unusable, options.allowed)) catch e {
+  print(report.text(links, findings, models.unusable, options.allowed))
+  outcome_of(findings)
+}
+
+// A proposal that harms nothing is all clear, even if some receivers stay degraded.
+fn proposal_outcome(assessments: [Assessment]) -> Outcome {
+  if assessments.any(one => one.impact is :unknown) { return :incomplete }
+  if assessments.any(one => one.impact is :harmed) { :degraded } else { :all_clear }
+}
+
+fn judge_proposal(options: Options, file: cli.File) -> Outcome {
+  licensed = read_hops(options.hops)
+  proposed = read_proposal(file, licensed)
+  regions = Regions(licensed, proposed)
+  var models = load_antennas(options.patterns, regions.before + regions.after)
+  limits = Limits { allowed_db: options.allowed, worst_count: options.worst }
+  assessments = impact.assess(regions, edit models, limits)
+  print(report.proposal_text(proposed, regions, assessments, models.unusable, options.allowed))
+  proposal_outcome(assessments)
+}
+
+fn print(text: Str) {
+  io.write_stdout(text) catch e {
     fail Failure { outcome: :output_lost, message: "the report is incomplete: {e}" }
   }
-
-  outcome_of(findings)
 }
 
 fn main() -> u8 {
   options = cli.read<Options>("hop-screen") catch e { return cli.report(e) }
-  outcome = run(options) catch failure {
+  outcome = {
+    if options.proposal is some(file) { judge_proposal(options, file) } else { run(options) }
+  } catch failure {
     return io.report(
       failure.outcome.exit_code,
       "hop-screen: {system.unquoted_line(failure.message)}",

@@ -1,6 +1,6 @@
 // These tests run the real main, with the real Python module, on a simulated machine.
 import server/scenarios { CommandResult, run_command, start_command, write_file }
-import ./samples { dish, header, hop_csv, horn }
+import ./samples { dish, header, hop_csv, horn, proposal_csv, withdrawal }
 
 // The first two are on one line and point the same way, so Behind's transmitter reaches Ahead's
 // receiver almost on both axes: 20 dBm, plus 60 dBi, less 139.82 dB for 33.4 km. The Earth's curve
@@ -216,5 +216,208 @@ test "the order of the ends, and of the rows, doesn't change the report" (grid: 
     expect first.exit_code <= 1 and first.stderr == ""
     write_file("hops.csv", header + "\n" + shuffled.join("\n"))
     expect run_command("hops.csv patterns --allowed 0") == first
+  })
+}
+
+const h2 = "H2,28,4,Oakfield,51.150,-2.050,150,dish-0.6m,7442,20,"
+  + "Longdown,51.160,-1.850,210,dish-0.6m,7596,20"
+
+const h4 = new_hop.replace("NEW", "H4")
+
+const spur = "SPUR,28,4,Fox Lane,50.960,-2.020,130,dish-0.6m,7430,20,"
+  + "Mill Pond,50.975,-1.960,150,dish-0.6m,,"
+
+fn judge(proposal_file: Str, options: Str = "") -> CommandResult {
+  write_file("proposal.csv", proposal_file)
+  run_command("hops.csv patterns --proposal proposal.csv {options}")
+}
+
+test "a new hop harms its own receiver and a licensed one" with scenarios {
+  with_example(hop_csv([h1, h2, h3]), () => {
+    result = judge(proposal_csv(["add,{new_hop}"]))
+    expect result.exit_code == 1
+    expect result.stdout == """
+      NEW at Church End, 7456 MHz: harmed, new, 35.30 dB after
+        interference -60.2 dBm from 2 transmitters, noise -95.5 dBm
+        hop  from          dBm  share    km  tx angle  rx angle
+        H1   Millbrook   -60.2   100%   5.7       5.1       1.2
+        H2   Oakfield   -135.4     0%  18.0      64.2      72.1
+
+      H1 at Beacon Hill, 7442 MHz: harmed, 0.02 dB before, 25.75 dB after
+        interference -69.8 dBm from 2 transmitters, noise -95.5 dBm
+        hop  from         dBm  share    km  tx angle  rx angle
+        NEW  Westmoor   -69.8   100%  28.3       4.4       1.8
+        H2   Oakfield  -119.2     0%  28.5      35.0      36.6
+
+      Proposal: 1 added, 0 changed, 0 withdrawn, with 1 dB allowed
+      Receivers reached: 2 harmed, 0 relieved, 1 unharmed, 0 unknown
+      Pairs before: 2 judged, 0 not judged
+      Pairs after: 6 judged, 0 not judged
+
+      """
+  })
+}
+
+test "neither old interference nor a model that isn't needed counts against a proposal"
+    with scenarios {
+  with_example(hop_csv([h1, h2, h3.replace("dish-0.6m", "lost"), h4]), () => {
+    result = judge(proposal_csv(["add,{spur.replace("7430,20", "7430,0")}"]))
+    expect result.exit_code == 0
+    expect result.stdout == """
+      Proposed and unharmed:
+        SPUR at Mill Pond, 7430 MHz: new, 0.38 dB after
+
+      Unusable antenna models:
+        lost: "patterns/lost.pat": no such file or folder
+
+      Proposal: 1 added, 0 changed, 0 withdrawn, with 1 dB allowed
+      Receivers reached: 0 harmed, 0 relieved, 4 unharmed, 0 unknown
+      Pairs before: 6 judged, 0 not judged
+      Pairs after: 12 judged, 0 not judged
+
+      """
+  })
+}
+
+test "old interference can't hide a strong newcomer" with scenarios {
+  with_example(hop_csv([h1, h2, h3, h4]), () => {
+    result = judge(proposal_csv(["add,{spur}"]), "--worst 1")
+    expect result.exit_code == 1
+    expect result.stdout == """
+      H1 at Beacon Hill, 7442 MHz: harmed, 25.75 dB before, 25.78 dB after
+        interference -69.7 dBm from 3 transmitters, noise -95.5 dBm
+        hop   from        dBm  share    km  tx angle  rx angle
+        H4    Westmoor  -69.8    99%  28.3       4.4       1.8
+        SPUR  Fox Lane  -90.9     1%  23.4       5.0      10.5
+
+      Proposed and unharmed:
+        SPUR at Mill Pond, 7430 MHz: new, 0.38 dB after
+
+      Proposal: 1 added, 0 changed, 0 withdrawn, with 1 dB allowed
+      Receivers reached: 1 harmed, 0 relieved, 3 unharmed, 0 unknown
+      Pairs before: 6 judged, 0 not judged
+      Pairs after: 12 judged, 0 not judged
+
+      """
+  })
+}
+
+test "a change of channel relieves two receivers" with scenarios {
+  with_example(hop_csv([h1, h2, h3, h4]), () => {
+    result =
+      judge("{header},action\n{h4.replace("7456", "7512")},change\nH3{",".repeat(17)}withdraw\n")
+    expect result.exit_code == 0
+    expect result.stdout == """
+      Relieved:
+        H1 at Beacon Hill, 7442 MHz: 25.75 dB before, 0.02 dB after
+        H4 at Church End, 7512 MHz: 35.30 dB before, 0.00 dB after
+
+      Proposal: 0 added, 1 changed, 1 withdrawn, with 1 dB allowed
+      Receivers reached: 0 harmed, 2 relieved, 1 unharmed, 0 unknown
+      Pairs before: 6 judged, 0 not judged
+      Pairs after: 2 judged, 0 not judged
+
+      """
+  })
+}
+
+test "a small rise harms a receiver that was only just clear" with scenarios {
+  with_example(hop_csv([h1, h2, h3, h4.replace("7456,27", "7456,-6")]), () => {
+    result = judge(proposal_csv(["change,{h4.replace("7456,27", "7456,-4")}", withdrawal("H2")]))
+    expect result.exit_code == 1
+    expect result.stdout == """
+      H1 at Beacon Hill, 7442 MHz: harmed, 0.76 dB before, 1.13 dB after
+        interference -100.8 dBm from 1 transmitter, noise -95.5 dBm
+        hop  from         dBm  share    km  tx angle  rx angle
+        H4   Westmoor  -100.8   100%  28.3       4.4       1.8
+
+      Proposed and unharmed:
+        H4 at Church End, 7456 MHz: 35.30 dB before, 35.30 dB after
+
+      Proposal: 0 added, 1 changed, 1 withdrawn, with 1 dB allowed
+      Receivers reached: 1 harmed, 0 relieved, 2 unharmed, 0 unknown
+      Pairs before: 5 judged, 0 not judged
+      Pairs after: 2 judged, 0 not judged
+
+      """
+  })
+}
+
+test "a missing pattern leaves a proposal's receivers unknown" with scenarios {
+  with_example(hop_csv([h1, h2.replace("150,dish-0.6m", "150,lost"), h3]), () => {
+    result = judge(proposal_csv(["add,{new_hop}"]))
+    expect result.exit_code == 3
+    expect result.stdout == """
+      Not fully screened:
+        H1 at Beacon Hill, 7442 MHz: at least 0.00 dB before, at least 25.75 dB after
+        NEW at Church End, 7456 MHz: new, at least 35.30 dB after
+
+      Unusable antenna models:
+        lost: "patterns/lost.pat": no such file or folder
+
+      Proposal: 1 added, 0 changed, 0 withdrawn, with 1 dB allowed
+      Receivers reached: 0 harmed, 0 relieved, 1 unharmed, 2 unknown
+      Pairs before: 1 judged, 1 not judged
+      Pairs after: 4 judged, 2 not judged
+
+      """
+  })
+}
+
+test "swapping a hop's ends harms nothing, even with 0 dB allowed" with scenarios {
+  swapped = "H1,28,4,Beacon Hill,51.020,-1.700,260,dish-1.8m,7596,24,"
+    + "Millbrook,51.000,-2.000,180,dish-1.8m,7442,24"
+  with_example(hop_csv([h1, h2, h3, h4]), () => {
+    result = judge(proposal_csv(["change,{swapped}"]), "--allowed 0")
+    expect result.exit_code == 0
+    expect result.stdout == """
+      Proposed and unharmed:
+        H1 at Beacon Hill, 7442 MHz: 25.75 dB before, 25.75 dB after
+        H1 at Millbrook, 7596 MHz: 0.01 dB before, 0.01 dB after
+
+      Proposal: 0 added, 1 changed, 0 withdrawn, with 0 dB allowed
+      Receivers reached: 0 harmed, 0 relieved, 5 unharmed, 0 unknown
+      Pairs before: 8 judged, 0 not judged
+      Pairs after: 8 judged, 0 not judged
+
+      """
+  })
+}
+
+test "a wrong proposal is refused, with its file and line" with scenarios {
+  with_example(hop_csv([h1, h2, h3]), () => {
+    expect judge(proposal_csv(["add,{new_hop}", "change,{h4}"])) == refusal(
+      "proposal.csv: line 3: no licensed hop has this name, so it can't be changed or withdrawn"
+    )
+    expect judge(proposal_csv([])) == refusal("proposal.csv: the proposal has no hops")
+    expect run_command("hops.csv patterns --proposal x") == refusal(`"x": no such file or folder`)
+    write_file("hops.csv", hop_csv([h1, h1]))
+    expect judge(proposal_csv([withdrawal("H1")]))
+      == refusal("hops.csv: line 3: an earlier hop has the same name")
+  })
+}
+
+test "unusable models of either file are listed, and the last hop may be withdrawn" with scenarios {
+  with_example(hop_csv([h3.replace("dish-0.6m", "old")]), () => {
+    result = judge(proposal_csv([withdrawal("H3"), "add,{h2.replace("dish-0.6m", "fresh")}"]))
+    expect result.exit_code == 0
+    expect result.stdout.contains("""
+      Unusable antenna models:
+        old: "patterns/old.pat": no such file or folder
+        fresh: "patterns/fresh.pat": no such file or folder
+
+      """)
+    result_alone = judge(proposal_csv([withdrawal("H3")]))
+    expect result_alone.exit_code == 0
+    expect result_alone.stdout.contains("reached: 0 harmed, 0 relieved, 0 unharmed, 0 unknown\n")
+  })
+}
+
+test "a proposal's report that can't be written isn't taken for a result" with scenarios {
+  with_region([ahead], () => {
+    write_file("proposal.csv", proposal_csv([withdrawal("Ahead")]))
+    process = start_command("hops.csv patterns --proposal proposal.csv")
+    process.close_output()
+    expect process.wait_for_exit(1m) == 4
   })
 }

@@ -2,6 +2,8 @@
 import printf { replace_control_chars }
 import unicode
 import ./hops { Link }
+import ./impact { Assessment, Impact, Regions }
+import ./proposal { Proposal }
 import ./screen { AllowedDecibels, Contribution, Finding }
 
 pub fn text(
@@ -15,34 +17,83 @@ pub fn text(
   unknown = findings.filter(finding => finding.verdict is :unknown)
 
   var report = ""
-  for finding in degraded { report.add("{degraded_section(links, finding)}\n") }
-  if not unknown.is_empty() {
-    report.add("Not fully screened:\n")
-    for finding in unknown {
-      report.add("  {receiver(links[finding.victim])}: {unjudged(finding)}\n")
-    }
-
-    report.add("\n")
+  for finding in degraded {
+    report.add("{receiver(links[finding.victim])}: degraded by {degradation(finding)}\n")
+    report.add("{interference(links, finding)}\n")
   }
 
-  if not unusable_models.is_empty() {
-    report.add("Unusable antenna models:\n")
-    for model, reason in unusable_models {
-      report.add("  {replace_control_chars("{model}: {reason}")}\n")
-    }
-
-    report.add("\n")
-  }
-
-  report + summary(findings, allowed_db)
+  report
+    + list(
+      "Not fully screened",
+      unknown.map(finding => "{receiver(links[finding.victim])}: {unjudged(finding)}"),
+    )
+    + unusable_list(unusable_models)
+    + summary(findings, allowed_db)
 }
 
-fn degraded_section(links: [Link], finding: Finding) -> Text {
-  victim = links[finding.victim]
+// Says only what the proposal does.
+pub fn proposal_text(
+  proposed: Proposal,
+  regions: Regions,
+  assessments: [Assessment],
+  unusable_models: Map<Text, Text>,
+  allowed_db: AllowedDecibels,
+) -> Text {
+  links = regions.after
+  var harmed = assessments.filter(one => one.impact is :harmed)
+  harmed.sort_by(one => -one.after.degradation_db)
+  relieved = assessments.filter(one => one.impact is :relieved)
+  unharmed = assessments.filter(
+    one => one.impact is :unharmed and regions.is_proposed(links[one.after.victim])
+  )
+  unknown = assessments.filter(one => one.impact is :unknown)
+
+  var report = ""
+  for one in harmed {
+    report.add("{receiver(links[one.after.victim])}: harmed, {before_and_after(one)}\n")
+    report.add("{interference(links, one.after)}\n")
+  }
+
+  report
+    + assessment_list("Relieved", links, relieved)
+    + assessment_list("Proposed and unharmed", links, unharmed)
+    + assessment_list("Not fully screened", links, unknown)
+    + unusable_list(unusable_models)
+    + proposal_summary(proposed, assessments, allowed_db)
+}
+
+// An empty list is left out.
+fn list(title: Str, lines: [Text]) -> Text {
+  if lines.is_empty() { return "" }
+  "{title}:\n{lines.map(line => "  {line}\n").join("")}\n"
+}
+
+fn unusable_list(unusable_models: Map<Text, Text>) -> Text {
+  lines = unusable_models.map((model, reason) => replace_control_chars("{model}: {reason}"))
+  list("Unusable antenna models", lines)
+}
+
+fn assessment_list(title: Str, links: [Link], assessments: [Assessment]) -> Text {
+  list(
+    title,
+    assessments.map(one => "{receiver(links[one.after.victim])}: {before_and_after(one)}"),
+  )
+}
+
+fn before_and_after(assessment: Assessment) -> Text {
+  before = if assessment.before is some(was) { "{degradation(was)} before" } else { "new" }
+  "{before}, {degradation(assessment.after)} after"
+}
+
+fn degradation(finding: Finding) -> Text {
   at_least = if finding.unjudged_pairs > 0 { "at least " } else { "" }
-  var section =
-    "{receiver(victim)}: degraded by {at_least}{finding.degradation_db.to_fixed(2)} dB\n"
-  section.add("  interference {finding.interference.dbm().to_fixed(1)} dBm")
+  "{at_least}{finding.degradation_db.to_fixed(2)} dB"
+}
+
+// The lines below a receiver's title, which end with its worst contributors.
+fn interference(links: [Link], finding: Finding) -> Text {
+  victim = links[finding.victim]
+  var section = "  interference {finding.interference.dbm().to_fixed(1)} dBm"
   section.add(" from {finding.judged_pairs.with_noun("transmitter", "transmitters")},")
   section.add(" noise {victim.noise().dbm().to_fixed(1)} dBm\n")
   if finding.unjudged_pairs > 0 { section.add("  {unjudged(finding)}\n") }
@@ -82,8 +133,29 @@ fn summary(findings: [Finding], allowed_db: AllowedDecibels) -> Text {
   degraded = findings.count(finding => finding.verdict is :degraded).with_commas()
   clear = findings.count(finding => finding.verdict is :clear).with_commas()
   unknown = findings.count(finding => finding.verdict is :unknown).with_commas()
+  "Receivers: {degraded} degraded by more than {allowed_db} dB, {clear} clear, {unknown} unknown\n"
+    + "Pairs: {pair_counts(findings)}\n"
+}
+
+fn proposal_summary(
+  proposed: Proposal,
+  assessments: [Assessment],
+  allowed_db: AllowedDecibels,
+) -> Text {
+  added = proposed.added.size.with_commas()
+  changed = proposed.changed.size.with_commas()
+  withdrawn = proposed.withdrawn.size.with_commas()
+  verdicts = [Impact.harmed, :relieved, :unharmed, :unknown].map(
+    kind => "{assessments.count(one => one.impact == kind).with_commas()} {kind.name}"
+  )
+  "Proposal: {added} added, {changed} changed, {withdrawn} withdrawn, with {allowed_db} dB allowed\n"
+    + "Receivers reached: {verdicts.join(", ")}\n"
+    + "Pairs before: {pair_counts(assessments.filter_map(one => one.before))}\n"
+    + "Pairs after: {pair_counts(assessments.map(one => one.after))}\n"
+}
+
+fn pair_counts(findings: [Finding]) -> Text {
   judged = findings.sum(finding => finding.judged_pairs).with_commas()
   unjudged_pairs = findings.sum(finding => finding.unjudged_pairs).with_commas()
-  "Receivers: {degraded} degraded by more than {allowed_db} dB, {clear} clear, {unknown} unknown\n"
-    + "Pairs: {judged} judged, {unjudged_pairs} not judged\n"
+  "{judged} judged, {unjudged_pairs} not judged"
 }
