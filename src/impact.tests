@@ -106,3 +106,111 @@ test "the proposal's strongest contributor is named too, if there is one" {
   expect named_for_victim(["change,{northern("C", 60)}"]) == "A B C"
   expect named_for_victim([withdrawal("A")]) == "B C"
 }
+
+// The ends are on a small grid and a few channels, so that shared sites and overlaps are common.
+// Some powers are so low that their receivers stay clear.
+type Step = Int where 0 <= it <= 3
+type Model = Int where 0 <= it <= 11
+type GridEnd { north: Step, east: Step, model: Model, channel: Step, loudness: Step }
+type GridHop { a: GridEnd, b: GridEnd, noise_figure: Step, is_one_way: Bool, is_renamed: Bool }
+
+// `restate` changes a hop to what it already is, with its ends swapped.
+type Fate = keep | withdraw | restate | change(GridHop) | add
+type Plan = List<(GridHop, Fate)> where it.size <= 12
+
+fn GridEnd.cells(self, site: Str, height_m: Int, sends: Bool) -> Text {
+  model = if @model == 11 { "missing" } else if @model % 2 == 0 { "dish" } else { "horn" }
+  transmitter = if sends { "{7000 + 14 * @channel},{20 * @loudness - 10}" } else { "," }
+  "{site},50.{@north},8.{@east},{height_m},{model},{transmitter}"
+}
+
+fn GridHop.row(self, id: Str, is_swapped: Bool = false) -> Text {
+  a = @a.cells("Low", 50, sends: true)
+  b = @b.cells(if @is_renamed { "Top" } else { "High" }, 80, sends: not @is_one_way)
+  "{id},28,{@noise_figure},{if is_swapped { "{b},{a}" } else { "{a},{b}" }}"
+}
+
+// The region after is written out from the plan, and owes nothing to the proposal's code.
+type Files { before: List<Text> = [], proposal: List<Text> = [], after: List<Text> = [] }
+
+fn files_for(plan: [(GridHop, Fate)]) -> Files {
+  var files = Files {}
+  for at, (hop, fate) in plan {
+    id = "H{at}"
+    if fate is not :add { files.before.push(hop.row(id)) }
+    (action, row) = match fate {
+      :keep => ("", hop.row(id))
+      :withdraw => ("withdraw", hop.row(id))
+      :restate => ("change", hop.row(id, is_swapped: true))
+      :change(other) => ("change", other.row(id))
+      :add => ("add", hop.row(id))
+    }
+
+    if fate is not :keep { files.proposal.insert(0, "{action},{row}") }
+    if fate is not :withdraw { files.after.push(row) }
+  }
+
+  files
+}
+
+fn name_of(link: Link) -> Text { "{link.hop} at {link.to.site}" }
+
+fn plain_screen(rows: [Text], allowed_db: AllowedDecibels) -> Map<Text, Finding> {
+  links = hops.sorted_links(hop_file.parse(hop_csv([rows.join("\n")])))
+  var antennas = load()
+  findings = screen.screen(links, edit antennas, Limits { allowed_db, worst_count: 2 })
+  Map.of(findings, finding => (name_of(links[finding.victim]), finding))
+}
+
+fn Finding.figures(self) -> (screen.Verdict, F64, Size, Size) {
+  (@verdict, @degradation_db, @judged_pairs, @unjudged_pairs)
+}
+
+table Allowance | db: AllowedDecibels {
+  nothing       | 0.0
+  usual         | 1.0
+  generous      | 20.0
+}
+
+test "a proposal's figures are two plain screens', and no receiver that they'd flag gets by" (
+  plan: Plan,
+  allowed: Allowance,
+) {
+  files = files_for(plan)
+  if files.proposal.is_empty() { return }
+  regions = regions_of(files.before, files.proposal)
+  assessed =
+    Map.of(regions.assessed(allowed.db), one => (name_of(regions.after[one.after.victim]), one))
+  (before, after) = (plain_screen(files.before, allowed.db), plain_screen(files.after, allowed.db))
+
+  expect assessed.all((name, _) => after.has(name))
+  for name, now in after {
+    was = before.get(name)
+    one = assessed.get(name) else {
+      // Nothing at all has changed for a receiver that isn't reached.
+      expect was?.figures() == now.figures()
+      continue
+    }
+
+    expect one.after.figures() == now.figures() and one.before?.figures() == was?.figures()
+    if was?.verdict == :clear and now.verdict is not :clear {
+      expect one.impact is :harmed | :unknown
+    }
+  }
+}
+
+test "withdrawing hops, or changing them to what they are, harms nothing" (
+  plan: Plan,
+  allowed: Allowance,
+) {
+  files = files_for(plan.map(((hop, fate)) => match fate {
+    :change(_) => (hop, Fate.restate)
+    :add => (hop, Fate.keep)
+    else => (hop, fate)
+  }))
+
+  if files.proposal.is_empty() { return }
+  expect regions_of(files.before, files.proposal)
+    .assessed(allowed.db)
+    .all(one => one.impact is not :harmed)
+}
