@@ -12,11 +12,11 @@ import ./screen { AllowedDecibels, Finding, Limits, WorstCount }
 
 // Screens every pair of hops in a region for interference.
 data Options {
-  hops: cli.File,  // the CSV file of hops
-  patterns: cli.File,  // the folder that has a MODEL.pat for each antenna model
+  hops: cli.File,                  // the CSV file of hops
+  patterns: cli.File,              // the folder that has a MODEL.pat for each antenna model
   allowed: AllowedDecibels = 1.0,  // how far a receiver's threshold may degrade
-  worst: WorstCount = 3,  // how many contributors to name for each receiver
-  proposal: cli.File?,  // report only what this CSV file of additions, changes and withdrawals does
+  worst: WorstCount = 3,           // how many contributors to name for each receiver
+  proposal: cli.File?,             // report only what this CSV file of changes would do
 }
 
 Options is cli.Cli {

@@ -142,3 +142,28 @@ printf 'GAIN 40.5\n0 0\n0.8 3\n2 18\n5 26\n20 38\n60 46\n100 64\n180 66\n' > pat
 expect_exit 3 --allowed 20
 diff expected out
 grep -qF "dish-0.6m.pat, line 3: '3_5' isn't a number" err || fail "expected the slip to be named"
+
+# A proposal mends that slip by changing the model. Python crashes in the region before, and the
+# region after is then judged with reloaded patterns.
+{
+  echo "action,$(head -n 1 hops.csv)"
+  echo "change,$(tail -n 1 hops.csv | sed 's/dish-0.6m/mended/g')"
+} > proposal.csv
+cat > expected <<'END'
+Not fully screened:
+  H1 at Beacon Hill, 7442 MHz: at least 0.00 dB before, 25.75 dB after
+  NEW at Church End, 7456 MHz: at least 0.00 dB before, 35.30 dB after
+
+Unusable antenna models:
+  dish-0.6m: its pattern failed again after reloading, and the log says why
+
+Proposal: 0 added, 1 changed, 0 withdrawn, with 1 dB allowed
+Receivers reached: 0 harmed, 0 relieved, 0 unharmed, 2 unknown
+Pairs before: 0 judged, 2 not judged
+Pairs after: 2 judged, 0 not judged
+END
+
+sed 's/3_5/3/' patterns/dish-0.6m.pat > patterns/mended.pat
+expect_exit 3 --proposal proposal.csv
+diff expected out
+[ "$(grep -cF "dish-0.6m.pat, line" err)" = 2 ] || fail "expected two crashes for both regions"

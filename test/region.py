@@ -1,6 +1,7 @@
 #!/usr/bin/env python3
 """Runs the built program on made-up regions: two small ones beside a plain model, and a large one
-whose Python process is killed three times. An argument sets the large one's number of hops."""
+whose Python process is killed three times. Each is also given a proposal. An argument sets the large
+one's number of hops."""
 import csv
 import math
 import os
@@ -15,6 +16,7 @@ from contextlib import suppress
 from pathlib import Path
 
 COMMAND = [os.environ["PROGRAM"], "hops.csv", "patterns"]
+PROPOSAL = ["--proposal", "proposal.csv"]
 UNUSABLE = ["bad-gain", "bad-table", "missing"]
 
 # Without --thorough, scripts get a development build, whose runtime prints this in a long screen.
@@ -24,6 +26,7 @@ End = namedtuple("End", "site latitude longitude height_m antenna frequency_mhz 
 Hop = namedtuple("Hop", "name bandwidth noise_figure a b")
 Pair = namedtuple("Pair", "watts hop site meters transmit_angle receive_angle")
 Result = namedtuple("Result", "hop site megahertz degradation watts noise judged unjudged")
+COLUMNS = ["hop", "bandwidth_mhz", "noise_figure_db"] + [f"{side}_{field}" for side in "ab" for field in End._fields]
 
 
 def write_region(hop_count, model_count):
@@ -78,12 +81,51 @@ def write_awkward_region():
     return hops, patterns
 
 
+def cells(hop):
+    return [*hop[:3], *hop.a, *hop.b]
+
+
 def write_hops(hops):
     with open("hops.csv", "w", newline="") as file:
-        writer = csv.writer(file)
-        writer.writerow(["hop", "bandwidth_mhz", "noise_figure_db"]
-                        + [f"{side}_{field}" for side in "ab" for field in End._fields])
-        writer.writerows([*hop[:3], *hop.a, *hop.b] for hop in hops)
+        csv.writer(file).writerows([COLUMNS, *map(cells, hops)])
+
+
+def write_proposal(hops, count):
+    """Proposes `count` of each kind of change. Returns its rows, and the hops after it."""
+    rng = random.Random(count)
+
+    def both_ends(hop, change):
+        return hop._replace(a=change(hop.a), b=change(hop.b))
+
+    def retuned(end, megahertz=0, decibels=0):
+        if not end.frequency_mhz:
+            return end
+        return end._replace(frequency_mhz=end.frequency_mhz + megahertz, power_dbm=end.power_dbm + decibels)
+
+    def moved(end):
+        return retuned(end, decibels=rng.uniform(-9, 9))._replace(latitude=end.latitude + rng.uniform(-0.2, 0.2))
+
+    kinds = [
+        ("add", lambda hop: both_ends(hop, moved)._replace(name=f"{hop.name}x")),
+        ("change", lambda hop: both_ends(hop, lambda end: retuned(end, megahertz=42))),
+        ("change", lambda hop: both_ends(hop, lambda end: retuned(end, decibels=rng.uniform(-9, 9)))),
+        ("change", lambda hop: hop._replace(noise_figure=hop.noise_figure - 0.5)),
+        ("change", lambda hop: hop._replace(a=hop.a._replace(site="Renamed"))),
+        ("change", lambda hop: hop._replace(a=hop.b, b=hop.a)),
+        ("withdraw", lambda hop: hop),
+    ]
+    chosen = rng.sample(hops, count * len(kinds))
+    rows = [(action, change(hop)) for (action, change), hop in zip(kinds * count, chosen)]
+    with open("proposal.csv", "w", newline="") as file:
+        csv.writer(file).writerows([["action", *COLUMNS]] + [[action, *cells(hop)] for action, hop in rows])
+
+    after = {hop.name: hop for hop in hops}
+    for action, hop in rows:
+        if action == "withdraw":
+            del after[hop.name]
+        else:
+            after[hop.name] = hop
+    return rows, list(after.values())
 
 
 # The model works in watts and plain ratios, and finds angles by the law of cosines.
@@ -144,6 +186,31 @@ def model(hops, patterns):
     return results
 
 
+def proposal_model(licensed, after, proposed, patterns, allowed):
+    """Returns each reached receiver's verdict, and its Results before and after, by hop and site."""
+    sent = [(end.frequency_mhz, hop.bandwidth) for hop in licensed + after for end in [hop.a, hop.b]
+            if hop.name in proposed and end.frequency_mhz]
+    widths = {hop.name: hop.bandwidth for hop in after}
+    before = {(result.hop, result.site): result for result in model(licensed, patterns)}
+    reached = []
+    for now in sorted(model(after, patterns)):
+        if now.hop not in proposed and all(abs(now.megahertz - center) >= (widths[now.hop] + width) / 2
+                                           for center, width in sent):
+            continue
+        was = before.get((now.hop, now.site))
+        if now.unjudged or was and was.unjudged:
+            verdict = "unknown"
+        elif now.degradation > allowed and (not was or was.degradation <= allowed
+                                            or 1 + now.watts / now.noise - was.watts / was.noise > 10 ** (allowed / 10)):
+            verdict = "harmed"
+        elif was and was.degradation > allowed >= now.degradation:
+            verdict = "relieved"
+        else:
+            verdict = "unharmed"
+        reached.append((verdict, was, now))
+    return reached
+
+
 def dbm(watts):
     return 10 * math.log10(watts * 1000)
 
@@ -166,19 +233,36 @@ def expect_line(line, *parts):
     assert all(abs(float(text) - value) < error for text, (value, error) in zip(match.groups(), numbers)), (line, parts)
 
 
-def expect_section(section, result, worst):
+def figure(result):
+    return ["at least " if result.unjudged else "", (result.degradation, 0.006), " dB"]
+
+
+def both_figures(was, now):
+    return [*(figure(was) + [" before"] if was else ["new"]), ", ", *figure(now), " after"]
+
+
+def pair_counts(results):
+    judged, unjudged = sum(len(result.judged) for result in results), sum(result.unjudged for result in results)
+    return f"{judged:,} judged, {unjudged:,} not judged"
+
+
+def expect_section(section, result, title_parts, named):
     title, totals, *rest = section.splitlines()
-    at_least = "at least " if result.unjudged else ""
     count = len(result.judged)
-    expect_line(title, f"{name(result)}: degraded by {at_least}", (result.degradation, 0.006), " dB")
+    expect_line(title, f"{name(result)}: ", *title_parts)
     expect_line(totals, "interference ", (dbm(result.watts), 0.051),
                 f" dBm from {count} transmitter{'s' * (count != 1)}, noise ", (dbm(result.noise), 0.051), " dBm")
     if result.unjudged:
         expect_line(rest.pop(0), not_judged(result))
-    for line, pair in zip(rest[1:], result.judged[:worst], strict=True):
+    for line, pair in zip(rest[1:], named, strict=True):
         expect_line(line, f"{pair.hop} {pair.site} ", (dbm(pair.watts), 0.051),
                     " ", (100 * pair.watts / result.watts, 0.501), "% ", (pair.meters / 1000, 0.051),
                     " ", (pair.transmit_angle, 0.051), " ", (pair.receive_angle, 0.051))
+
+
+def expect_unusable(section, unusable):
+    title, *lines = section.splitlines()
+    assert title == "Unusable antenna models:" and sorted(line.split(":")[0].strip() for line in lines) == unusable
 
 
 def expect_report(report, results, allowed, worst, unusable):
@@ -190,23 +274,58 @@ def expect_report(report, results, allowed, worst, unusable):
 
     *sections, summary = report.split("\n\n")
     if unusable:
-        title, *lines = sections.pop().splitlines()
-        assert title == "Unusable antenna models:" and sorted(line.split(":")[0].strip() for line in lines) == unusable
+        expect_unusable(sections.pop(), unusable)
         title, *lines = sections.pop().splitlines()
         assert title == "Not fully screened:"
         assert sorted(lines) == sorted(f"  {name(result)}: {not_judged(result)}" for result in unknown), lines
     for section, result in zip(sections, degraded, strict=True):
-        expect_section(section, result, worst)
-    judged, unjudged = sum(len(result.judged) for result in results), sum(result.unjudged for result in results)
+        expect_section(section, result, ["degraded by ", *figure(result)], result.judged[:worst])
     assert summary == (f"Receivers: {len(degraded)} degraded by more than {allowed} dB, {clear} clear, "
-                       f"{len(unknown)} unknown\nPairs: {judged:,} judged, {unjudged:,} not judged\n"), summary
+                       f"{len(unknown)} unknown\nPairs: {pair_counts(results)}\n"), summary
+
+
+def check_proposal(hops, patterns, allowed, worst, unusable):
+    rows, after = write_proposal(hops, 4)
+    proposed = {hop.name for _, hop in rows}
+    reached = proposal_model(hops, after, proposed, patterns, allowed)
+    harmed, relieved, unharmed, unknown = ([(was, now) for verdict, was, now in reached if verdict == wanted]
+                                           for wanted in ["harmed", "relieved", "unharmed", "unknown"])
+    assert harmed and relieved and unharmed and bool(unknown) == bool(unusable), "every verdict should come up"
+
+    run = subprocess.run(COMMAND + PROPOSAL + ["--allowed", str(allowed), "--worst", str(worst)],
+                         capture_output=True, text=True)
+    assert run.returncode == (3 if unknown else 1), run
+    *sections, summary = run.stdout.split("\n\n")
+    for was, now in sorted(harmed, key=lambda pair: -pair[1].degradation):
+        named = now.judged[:worst]
+        if not any(pair.hop in proposed for pair in named):
+            named += [pair for pair in now.judged if pair.hop in proposed][:1]
+        expect_section(sections.pop(0), now, ["harmed, ", *both_figures(was, now)], named)
+    for wanted, listed in [("Relieved:", relieved),
+                           ("Proposed and unharmed:", [(was, now) for was, now in unharmed if now.hop in proposed]),
+                           ("Not fully screened:", unknown)]:
+        if listed:
+            title, *lines = sections.pop(0).splitlines()
+            assert title == wanted, title
+            for line, (was, now) in zip(lines, listed, strict=True):
+                expect_line(line, f"{name(now)}: ", *both_figures(was, now))
+    if unusable:
+        expect_unusable(sections.pop(0), unusable)
+    assert not sections, sections
+    assert summary == (f"Proposal: 4 added, 20 changed, 4 withdrawn, with {allowed} dB allowed\n"
+                       f"Receivers reached: {len(harmed)} harmed, {len(relieved)} relieved, "
+                       f"{len(unharmed)} unharmed, {len(unknown)} unknown\n"
+                       f"Pairs before: {pair_counts([was for _, was, _ in reached if was])}\n"
+                       f"Pairs after: {pair_counts([now for _, _, now in reached])}\n"), summary
 
 
 def check_against_model():
-    results = model(*write_region(300, 8))
+    hops, patterns = write_region(300, 8)
+    results = model(hops, patterns)
     run = subprocess.run(COMMAND, capture_output=True, text=True)
     assert (run.returncode, run.stderr) == (1, ""), run
     expect_report(run.stdout, results, allowed=1, worst=3, unusable=[])
+    check_proposal(hops, patterns, allowed=1, worst=1, unusable=[])
 
 
 def check_awkward_region():
@@ -220,19 +339,26 @@ def check_awkward_region():
     run = subprocess.run(COMMAND + ["--allowed", "2.5", "--worst", "5"], capture_output=True, text=True)
     assert run.returncode == 3, run
     expect_report(run.stdout, results, allowed=2.5, worst=5, unusable=UNUSABLE)
+    check_proposal(hops, patterns, allowed=2.5, worst=2, unusable=UNUSABLE)
 
 
-def check_killed_midway(hop_count):
-    write_region(hop_count, 60)
+def check_large_region(hop_count):
+    hops, _ = write_region(hop_count, 60)
+    check_killed_midway(COMMAND, hop_count)
+    write_proposal(hops, 1)
+    check_killed_midway(COMMAND + PROPOSAL, hop_count)
+
+
+def check_killed_midway(command, hop_count):
     started = time.monotonic()
-    undisturbed = subprocess.run(COMMAND, capture_output=True, text=True)
+    undisturbed = subprocess.run(command, capture_output=True, text=True)
     seconds = time.monotonic() - started
     assert (undisturbed.returncode, DEVELOPMENT_NOTE.sub("", undisturbed.stderr)) == (1, ""), undisturbed.stderr
     print(f"{hop_count} hops in {seconds:.1f} s.", undisturbed.stdout.splitlines()[-1])
 
     # A pipe would fill up while nobody reads it, and keep the program from ending.
     with open("out", "w") as out, open("err", "w") as err:
-        run = subprocess.Popen(COMMAND, stdout=out, stderr=err)
+        run = subprocess.Popen(command, stdout=out, stderr=err)
     killed = []
     try:
         for _ in range(3):
@@ -270,4 +396,4 @@ def descendants(pid):
 
 check_against_model()
 check_awkward_region()
-check_killed_midway(int(sys.argv[1]) if len(sys.argv) > 1 else 4000)
+check_large_region(int(sys.argv[1]) if len(sys.argv) > 1 else 4000)
