@@ -66,6 +66,14 @@ pub fn Hop.links(self) -> List<Link> {
 // Returns a region's links, by hop and then by the receiver's site. Sorting keeps the order of the
 // rows from changing a sum's rounding, or the order of a tie.
 pub fn sorted_links(all: [Hop]) -> List<Link> {
+  claim every hop in all {
+    every link in hop.links() { result.count_of(link) > 0 }
+  }
+
+  claim every link in result {
+    any hop in all { hop.id == link.hop and hop.links().count_of(link) > 0 }
+  }
+
   all.sorted_by(hop => hop.id[..]).flat_map(hop => hop.links())
 }
 

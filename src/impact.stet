@@ -2,7 +2,8 @@
 import ./antennas { Antennas }
 import ./channels { Channel }
 import ./hops { Hop, Link }
-import ./power { decibels }
+import ./pairs { interferers }
+import ./power { Milliwatts, Power, decibels, math_behaves }
 import ./proposal { Proposal }
 import ./screen { AllowedDecibels, Contribution, Finding, Limits, WorstCount, screen_receiver }
 
@@ -10,11 +11,15 @@ import ./screen { AllowedDecibels, Contribution, Finding, Limits, WorstCount, sc
 pub data Regions { before: List<Link>, after: List<Link>, proposed_hops: Set<Text> }
 
 pub fn Regions.new(licensed: [Hop], proposed: Proposal) -> Regions {
-  Regions {
-    before: hops.sorted_links(licensed),
-    after: hops.sorted_links(proposed.applied_to(licensed)),
-    proposed_hops: proposed.names(),
-  }
+  // A hop that the proposal doesn't mention has the same links in both regions.
+  claim result.differ_only_by_the_proposal()
+  claim every name: Text { result.proposed_hops.has(name) == proposed.mentions(name) }
+
+  after = proposed.applied_to(licensed)
+  proposed_hops = proposed.names()
+  proof shared_hops_have_shared_links(licensed, after, proposed_hops)
+  proof shared_hops_have_shared_links(after, licensed, proposed_hops)
+  Regions { before: hops.sorted_links(licensed), after: hops.sorted_links(after), proposed_hops }
 }
 
 pub fn Regions.is_proposed(self, link: Link) -> Bool { @proposed_hops.has(link.hop) }
@@ -23,13 +28,43 @@ pub type Impact = unknown | harmed | relieved | unharmed
 
 // Each finding's positions are in its own region. A new receiver has no finding before. The worst
 // contributors after include the proposal's strongest, even if that's one more than the limit.
-pub data Assessment { impact: Impact, before: Finding?, after: Finding }
+pub data Assessment { impact: Impact, before: Finding?, after: Finding, rise: ProofOnly<F64> }
 
 // Returns an assessment of each receiver that's reached, by hop and then site.
 pub fn assess(regions: Regions, edit antennas: Antennas, limits: Limits) -> List<Assessment> {
+  // Each receiver that's reached is assessed once, and no other is.
+  claim every at, link in regions.after {
+    regions.reaches(link) == any one in result { one.after.victim == at }
+  }
+
+  claim every i in 1..result.size { result[i - 1].after.victim < result[i].after.victim }
+  claim every one in result {
+    one.compares_screens(regions, old antennas, limits.allowed_db)
+  }
+
+  claim every one in result { one.follows_the_rules(limits.allowed_db) }
+
+  // A receiver that was clear, and no longer is, never passes.
+  claim every one in result {
+    if one.before is some(was) and was.verdict is :clear and one.after.verdict is not :clear {
+      one.impact is :harmed | :unknown
+    }
+  }
+
   channels = regions.proposed_channels()
   var assessments = List<Assessment>()
   for victim, link in regions.after {
+    invariant antennas.follows(old antennas)
+    invariant every one in assessments { one.after.victim < victim }
+    invariant every one in assessments { one.follows_the_rules(limits.allowed_db) }
+    invariant every at in 0..victim {
+      regions.reaches(regions.after[at]) == any one in assessments { one.after.victim == at }
+    }
+
+    invariant every one in assessments {
+      one.compares_screens(regions, old antennas, limits.allowed_db)
+    }
+
     if regions.is_proposed(link) or channels.any(channel => channel.overlaps(link.channel)) {
       assessments.push(assess_receiver(regions, victim, edit antennas, limits))
     }
@@ -40,6 +75,19 @@ pub fn assess(regions: Regions, edit antennas: Antennas, limits: Limits) -> List
 
 // The channels that the proposal's hops send on, before or after.
 fn Regions.proposed_channels(self) -> List<Channel> {
+  claim every link in @before {
+    if @is_proposed(link) { result.has(link.channel) }
+  }
+
+  claim every link in @after {
+    if @is_proposed(link) { result.has(link.channel) }
+  }
+
+  claim every channel in result {
+    (any link in @before { @is_proposed(link) and link.channel == channel })
+      or any link in @after { @is_proposed(link) and link.channel == channel }
+  }
+
   var channels = List<Channel>()
   for link in @before {
     if @is_proposed(link) { channels.push(link.channel) }
@@ -60,6 +108,11 @@ fn assess_receiver(
 ) -> Assessment {
   require victim < regions.after.size
 
+  claim result.after.victim == victim
+  claim result.compares_screens(regions, old antennas, limits.allowed_db)
+  claim result.follows_the_rules(limits.allowed_db)
+  claim antennas.follows(old antennas)
+
   link = regions.after[victim]
   var before: Finding? = none
   if regions.before.find_where(was => is_same_receiver(was, link)) is some(at) {
@@ -76,7 +129,12 @@ fn assess_receiver(
 
   rise = interference_to_noise(after, regions.after)
     - (before.map(was => interference_to_noise(was, regions.before)) else 0.0)
-  Assessment { impact: impact_of(before, after, rise, limits.allowed_db), before, after }
+  Assessment {
+    impact: impact_of(before, after, rise, limits.allowed_db),
+    before,
+    after,
+    rise: proof_only(rise),
+  }
 }
 
 fn is_same_receiver(one: Link, other: Link) -> Bool {
@@ -120,4 +178,134 @@ fn Regions.contributors_to_name(
   }
 
   named
+}
+
+spec fn Regions.reaches(self, receiver: Link) -> Bool {
+  @proposed_hops.has(receiver.hop)
+    or (any link in @before {
+      @proposed_hops.has(link.hop) and link.channel.overlaps(receiver.channel)
+    })
+    or any link in @after {
+      @proposed_hops.has(link.hop) and link.channel.overlaps(receiver.channel)
+    }
+}
+
+// The receiver is screened in full after, and before too if it was there, and the rise is between
+// those two.
+pub spec fn Assessment.compares_screens(
+  self,
+  regions: Regions,
+  antennas: Antennas,
+  allowed_db: AllowedDecibels,
+) -> Bool {
+  now = regions.after.get(@after.victim) else return false
+  @after.is_screen_of(regions.after, antennas, allowed_db) and match @before {
+    some(was) => was.is_screen_of(regions.before, antennas, allowed_db)
+      and regions.before.get(was.victim) is some(link)
+      and link.hop == now.hop
+      and link.to.site == now.to.site
+      and identical(
+        @rise,
+        @after.interference.milliwatts / now.noise().milliwatts
+          - was.interference.milliwatts / link.noise().milliwatts,
+      )
+    none => every link in regions.before { link.hop != now.hop or link.to.site != now.to.site }
+  }
+}
+
+// The verdict is the first that fits.
+spec fn Assessment.follows_the_rules(self, allowed_db: AllowedDecibels) -> Bool {
+  is_clear = @after.degradation_db <= allowed_db
+  was = @before else {
+    if @after.unjudged_pairs > 0 { return @impact is :unknown }
+    return if is_clear { @impact is :unharmed } else { @impact is :harmed }
+  }
+
+  was_clear = was.degradation_db <= allowed_db
+  if was.unjudged_pairs > 0 or @after.unjudged_pairs > 0 {
+    @impact is :unknown
+  } else if not is_clear
+      and (was_clear or (@rise > 0.0 and 10.0 * (1.0 + @rise).log10() > allowed_db)) {
+    @impact is :harmed
+  } else if is_clear and not was_clear {
+    @impact is :relieved
+  } else {
+    @impact is :unharmed
+  }
+}
+
+spec fn Regions.differ_only_by_the_proposal(self) -> Bool {
+  (every link in @before { @proposed_hops.has(link.hop) or @after.count_of(link) > 0 })
+    and every link in @after { @proposed_hops.has(link.hop) or @before.count_of(link) > 0 }
+}
+
+proof fn shared_hops_have_shared_links(one: [Hop], other: [Hop], except: Set<Text>) {
+  require every hop in one { except.has(hop.id) or other.count_of(hop) > 0 }
+
+  claim every link in hops.sorted_links(one) {
+    except.has(link.hop) or hops.sorted_links(other).count_of(link) > 0
+  }
+
+  prove every hop in one {
+    except.has(hop.id) or any same in other { identical(same, hop) }
+  } by {
+    count_of_identical(other, hop)
+  }
+
+  prove every hop in one {
+    except.has(hop.id) or every link in hop.links() { hops.sorted_links(other).count_of(link) > 0 }
+  }
+
+  prove every link in hops.sorted_links(one) {
+    any hop in one {
+      hop.id == link.hop and any same in hop.links() { identical(same, link) }
+    }
+  }
+}
+
+// A receiver that isn't reached needs no screen: it was there before, with the same interferers.
+pub proof fn a_receiver_out_of_reach_is_untouched(regions: Regions, receiver: Link) {
+  require regions.differ_only_by_the_proposal()
+  require regions.after.count_of(receiver) > 0 and not regions.reaches(receiver)
+
+  claim regions.before.count_of(receiver) > 0
+  claim every at in interferers(receiver, regions.before) {
+    regions.after.count_of(regions.before[at]) > 0
+  }
+
+  claim every at in interferers(receiver, regions.after) {
+    regions.before.count_of(regions.after[at]) > 0
+  }
+}
+
+// This holds whatever is allowed, for a receiver that keeps its noise.
+pub proof fn no_more_interference_is_no_harm(
+  one: Assessment,
+  was: Finding,
+  regions: Regions,
+  antennas: Antennas,
+  allowed_db: AllowedDecibels,
+  noise: Power,
+) {
+  require one.compares_screens(regions, antennas, allowed_db)
+  require one.follows_the_rules(allowed_db)
+  require one.before is some(before) and identical(before, was)
+  require identical(regions.before[was.victim].noise(), noise)
+  require identical(regions.after[one.after.victim].noise(), noise)
+  require one.after.interference.milliwatts <= was.interference.milliwatts
+  require math_behaves(one.after.interference, was.interference, noise)
+
+  claim one.impact is not :harmed
+
+  power.more_never_degrades_less(one.after.interference, was.interference, noise)
+  prove one.after.degradation_db <= was.degradation_db
+  less_is_no_rise(one.after.interference.milliwatts, was.interference.milliwatts, noise.milliwatts)
+}
+
+proof fn less_is_no_rise(less: Milliwatts, more: Milliwatts, noise: F64) {
+  require less <= more, 0.0 < noise < F64.infinity()
+
+  claim not (less / noise - more / noise > 0.0)
+
+  prove less / noise <= more / noise
 }

@@ -129,11 +129,52 @@ fn run(options: Options) -> Outcome {
 
 // A proposal that harms nothing is all clear, even if some receivers stay degraded.
 fn proposal_outcome(assessments: [Assessment]) -> Outcome {
+  claim (result is :incomplete) == any one in assessments { one.impact is :unknown }
+  claim (result is :all_clear) == every one in assessments { one.impact is :relieved | :unharmed }
+  claim result is :incomplete | :all_clear | :degraded
+
   if assessments.any(one => one.impact is :unknown) { return :incomplete }
   if assessments.any(one => one.impact is :harmed) { :degraded } else { :all_clear }
 }
 
 fn judge_proposal(options: Options, file: cli.File) -> Outcome {
+  // A proposal only passes if every pair was judged, and each receiver that's new or was clear is
+  // within the limit that the planner gave.
+  claim if succeeds and result is :all_clear {
+    any impact.assess(_, _, _) returned assessments {
+      every one in assessments {
+        one.after.unjudged_pairs == 0 and match one.before {
+          some(was) => was.unjudged_pairs == 0
+            and if was.degradation_db <= options.allowed {
+              one.after.degradation_db <= options.allowed
+            }
+          none => one.after.degradation_db <= options.allowed
+        }
+      }
+    }
+  }
+
+  // The regions are those of the two files, and the report and the outcome are of their screen.
+  claim before impact.assess(regions, _, limits) {
+    limits.worst_count == options.worst
+      and limits.allowed_db == options.allowed
+      and any read_hops(_) returned licensed {
+        any read_proposal(_, _) returned proposed {
+          identical(regions, Regions(licensed, proposed))
+        }
+      }
+  }
+
+  claim before report.proposal_text(_, reported_regions, reported, _, allowed_db) {
+    allowed_db == options.allowed and any impact.assess(regions, _, _) returned assessments {
+      identical(reported_regions, regions) and identical(reported, assessments)
+    }
+  }
+
+  claim if succeeds {
+    any impact.assess(_, _, _) returned assessments { result == proposal_outcome(assessments) }
+  }
+
   licensed = read_hops(options.hops)
   proposed = read_proposal(file, licensed)
   regions = Regions(licensed, proposed)

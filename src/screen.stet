@@ -269,6 +269,23 @@ spec fn Finding.adds_up(self, noise: Power, allowed_db: AllowedDecibels) -> Bool
     and (@verdict is :degraded) == not (@degradation_db <= allowed_db)
 }
 
+// The finding is of its receiver against all of its interferers in `links`, just as `screen`
+// claims of its own.
+pub spec fn Finding.is_screen_of(
+  self,
+  links: [Link],
+  antennas: Antennas,
+  allowed_db: AllowedDecibels,
+) -> Bool {
+  link = links.get(@victim) else return false
+  @judged_pairs + @unjudged_pairs == interferers(link, links).size
+    and @judged_pairs == @judged.size
+    and are_judged_once(@judged, interferers(link, links))
+    and (every pair in @judged { pair.is_worked_out(links, link, antennas) })
+    and @adds_up(link.noise(), allowed_db)
+    and (@verdict is :clear) == (@unjudged_pairs == 0 and @degradation_db <= allowed_db)
+}
+
 // These are two findings for one receiver, as `screen` gives them, and `more` has one more judged
 // pair. That may be a new hop's, or one that `fewer` had to leave unjudged.
 pub proof fn another_pair_never_helps(
