@@ -248,18 +248,6 @@ proof fn shared_hops_have_shared_links(one: [Hop], other: [Hop], except: Set<Tex
 
   prove every hop in one {
     except.has(hop.id) or any same in other { identical(same, hop) }
-  } by {
-    count_of_identical(other, hop)
-  }
-
-  prove every hop in one {
-    except.has(hop.id) or every link in hop.links() { hops.sorted_links(other).count_of(link) > 0 }
-  }
-
-  prove every link in hops.sorted_links(one) {
-    any hop in one {
-      hop.id == link.hop and any same in hop.links() { identical(same, link) }
-    }
   }
 }
 
@@ -298,7 +286,6 @@ pub proof fn no_more_interference_is_no_harm(
   claim one.impact is not :harmed
 
   power.more_never_degrades_less(one.after.interference, was.interference, noise)
-  prove one.after.degradation_db <= was.degradation_db
   less_is_no_rise(one.after.interference.milliwatts, was.interference.milliwatts, noise.milliwatts)
 }
 
@@ -306,6 +293,4 @@ proof fn less_is_no_rise(less: Milliwatts, more: Milliwatts, noise: F64) {
   require less <= more, 0.0 < noise < F64.infinity()
 
   claim not (less / noise - more / noise > 0.0)
-
-  prove less / noise <= more / noise
 }
