@@ -39,3 +39,4 @@ None.
 - A receiver that a proposal removes gets no verdict, and its pairs aren't counted, even before.
 - A rise of exactly the allowed degradation doesn't harm a receiver that was degraded already.
 - With a proposal, the models of the licensed hops are loaded first, even those of withdrawn hops, and then the proposal's. Unusable ones are listed in the order that they were set aside.
+- The rise is the difference of two totals, each good to about 16 digits. So on a receiver that's already degraded by more than about 150 dB, rounding can decide whether a rise of about 1 dB harms it.
