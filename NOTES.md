@@ -7,7 +7,7 @@ None.
 1. An off-axis angle is between 0 and 180 degrees.
 2. It makes no difference which end of a hop is listed first.
 3. Interferers are summed as powers, so adding one never lowers the total.
-4. Discrimination is never negative, so no antenna has more gain off its axis than on it.
+4. Discrimination is never negative, so no antenna has more gain off its axis than on it. That holds with any margin, which takes a discrimination down to 0 dB and no further.
 5. A receiver is screened against every transmitter on an overlapping channel, but never against its own hop's.
 6. A crash in Python loses no pair that was already judged, and counts none twice.
 7. A receiver is never called clear while one of its pairs is unjudged.
@@ -16,6 +16,9 @@ None.
 10. A proposal never gets exit code 0 if a plain screen would call some receiver clear before it, but degraded or unknown after.
 11. Every degradation in a proposal's report is the one that a plain screen of that region works out for that receiver.
 12. A proposal that only withdraws hops, or changes them to what they already are, harms nothing, even with 0 dB allowed.
+13. A margin of 0 gives exactly the report that no margin does.
+14. A larger margin never lowers any receiver's interference.
+15. One margin applies to the whole of a run: at both ends of every pair, and both before and after a proposal. The plain screens of rules 10 and 11 have that margin too.
 
 ## Other rules
 - Degradation is 10 log(1 + I/N), where N is thermal noise at 290 K in the hop's bandwidth, plus its noise figure. Exactly the allowed degradation is clear.
@@ -23,7 +26,7 @@ None.
 - Every pair is taken as co-polarized. Two rows for the two polarizations of one path are screened against each other.
 - A transmitter's power is spread evenly over its channel, and a receiver takes in the part that's inside its own. Channels that only touch don't overlap.
 - An antenna points at the other end of its hop, and its pattern is the same all around that axis. Angles are measured in three dimensions, so heights and the Earth's curve count.
-- Discrimination is interpolated along a straight line, in decibels, between two rows.
+- Discrimination is interpolated along a straight line, in decibels, between two rows. The margin comes off that figure, and not off the rows.
 - No more power arrives than was sent, however close two antennas are. A transmitter in the very place of another hop's receiver is taken to be on both axes, with no loss.
 - A receiver whose judged pairs are already too much is reported as degraded by "at least" that, even if others are unjudged.
 - Two crashes in a row on one lookup set its model aside, even if the file is sound and Python was killed both times. Crashes on separate lookups don't add up.
