@@ -13,9 +13,13 @@ import ./patterns { BoresightGain, Pattern, Patterns }
 const tries = 2
 const keeps_failing = "its pattern failed again after reloading, and the log says why"
 
+// How many decibels less discrimination than its pattern gives an antenna may have.
+pub type Margin = F64 where 0.0 <= it <= 20.0, "must be a number from 0 to 20"
+
 type Antenna { model: ProofOnly<Text>, pattern: Pattern, boresight_gain: BoresightGain }
 
 pub type Antennas {
+  pub readonly margin_db: Margin,
   usable: Map<Text, Antenna> = Map(),
 
   // The reason for each model that has been set aside.
@@ -46,14 +50,14 @@ pub spec fn Antennas.follows(self, earlier: Antennas) -> Bool {
 
 // Loads each model's file from the folder. One bad file shouldn't cost a night's run, so its model
 // is set aside.
-pub fn Antennas.load(folder: Path, models: [Text]) -> Antennas {
+pub fn Antennas.load(folder: Path, models: [Text], margin_db: Margin = 0.0) -> Antennas {
   claim every model in models { result.usable.has(model) or result.unusable.has(model) }
   claim never uses files except [read_pattern]
   claim before Antennas.set_aside(_, model, _) {
     read_pattern(_, model) failed _ or last consult<BoresightGain>(model, _) returned none
   }
 
-  var antennas = Antennas {}
+  var antennas = Antennas { margin_db }
   for model in models {
     contents = read_pattern(folder, model) catch e {
       antennas.set_aside(model, "{e}")
@@ -180,7 +184,7 @@ fn Antennas.model_gains(edit self, model: Str, angles: [OffAxisAngle]) -> List<G
 
   if @unusable.has(model) { return none }
   antenna = @usable.get(model) else panic("every model in the region was loaded")
-  gains = consult(model, () => antenna.gains(angles))
+  gains = consult(model, () => antenna.gains(angles, @margin_db))
   if gains is none { @set_aside(model, keeps_failing) }
   gains
 }
@@ -210,22 +214,29 @@ fn ask_once<R: Copy + Owned>(question: concurrent fn() -> R) -> R? {
   }
 }
 
-fn Antenna.gains(self, angles: [OffAxisAngle]) -> List<Gain> {
+fn Antenna.gains(self, angles: [OffAxisAngle], margin_db: Margin) -> List<Gain> {
   claim result.size == angles.size
   claim every gain in result { gain.dbi <= @boresight_gain }
   claim every at, gain in result { gain.model == @model and gain.angle == angles[at] }
   claim any Patterns.discrimination(_, asked) returned decibels {
-    asked == angles and every at, gain in result { gain.dbi == @boresight_gain - decibels[at] }
+    asked == angles and every at, gain in result {
+      gain.dbi == @boresight_gain - worst_discrimination(decibels[at], margin_db)
+    }
   }
 
   var gains = List<Gain>()
   for at, decibels in @pattern.discrimination(angles) {
     gains.push(Gain {
-      dbi: @boresight_gain - decibels,
+      dbi: @boresight_gain - worst_discrimination(decibels, margin_db),
       model: @model,
       angle: proof_only(angles[at]),
     })
   }
 
   gains
+}
+
+// However badly an antenna does, it has no more gain off its axis than on it.
+fn worst_discrimination(pattern_db: F64, margin_db: Margin) -> F64 {
+  if pattern_db > margin_db { pattern_db - margin_db } else { 0.0 }
 }

@@ -18,6 +18,20 @@ test "gains come back in the order asked, from one call for each model" {
   expect Patterns.discrimination.calls.size == 2
 }
 
+test "a margin comes off each model's discrimination" {
+  var antennas = Antennas.load("patterns", ["dish", "horn"], margin_db: 3.0)
+  expect antennas.gains_dbi([at("dish", 22.0), at("horn", 90.0), at("dish", 180.0)])
+    == [7.0, 8.0, -17.0]
+}
+
+// The dish gives 0, 1.5, 7.5 and 15 dB here. Taking the margin off its rows would leave 5.625 dB at
+// 2.5 degrees.
+test "a margin comes off the interpolated figure, and never lifts a gain above the boresight gain" {
+  var antennas = Antennas.load("patterns", ["dish"], margin_db: 7.5)
+  expect antennas.gains_dbi([at("dish", 0.0), at("dish", 0.5), at("dish", 2.5), at("dish", 5.0)])
+    == [40.0, 40.0, 40.0, 32.5]
+}
+
 test "a model with no file is set aside, and the others still answer" {
   var antennas = Antennas.load("patterns", ["yagi", "dish"])
   expect antennas.gains_dbi([at("yagi", 0.0), at("dish", 5.0)]) == [none, 25.0]
@@ -74,6 +88,13 @@ test "a bad answer is never used, and the call is made again" {
   Patterns.discrimination.answer_next(bad_answers[each(0..4)])
   expect antennas.gains_dbi([at("dish", 5.0)]) == [25.0]
   expect antennas.unusable.is_empty()
+}
+
+test "a margin doesn't make a negative answer pass for 0 dB" {
+  var antennas = Antennas.load("patterns", ["dish"], margin_db: 3.0)
+  sim.allow_panics(1)
+  Patterns.discrimination.answer_next([-0.001])
+  expect antennas.gains_dbi([at("dish", 5.0)]) == [28.0]
 }
 
 test "failures in separate calls don't add up against a pattern" {
