@@ -1,8 +1,8 @@
-// hop-screen HOPS PATTERNS [--allowed DB] [--worst N] [--proposal FILE]
+// hop-screen HOPS PATTERNS [--allowed DB] [--margin DB] [--worst N] [--proposal FILE]
 import cli
 import io
 import system
-import ./antennas { Antennas }
+import ./antennas { Antennas, Margin }
 import ./hop_file
 import ./hops { Hop, Link }
 import ./impact { Assessment, Regions }
@@ -15,6 +15,7 @@ data Options {
   hops: cli.File,                  // the CSV file of hops
   patterns: cli.File,              // the folder that has a MODEL.pat for each antenna model
   allowed: AllowedDecibels = 1.0,  // how far a receiver's threshold may degrade
+  margin: Margin = 0.0,            // how much less discrimination an antenna may have, from 0 to 20
   worst: WorstCount = 3,           // how many contributors to name for each receiver
   proposal: cli.File?,             // report only what this CSV file of changes would do
 }
@@ -23,6 +24,7 @@ Options is cli.Cli {
   hops as "HOPS",
   patterns as "PATTERNS",
   allowed as "--allowed DB",
+  margin as "--margin DB",
   worst as "--worst N",
   proposal as "--proposal FILE"
 }
@@ -68,13 +70,13 @@ fn refusal_of(file: cli.File, reason: Str) -> Failure {
   Failure { outcome: :bad_input, message: "{file.text()}: {reason}" }
 }
 
-fn load_antennas(folder: cli.File, links: [Link]) -> Antennas {
+fn load_antennas(folder: cli.File, links: [Link], margin_db: Margin) -> Antennas {
   // The wrong folder is a mistake in the command, and not a region where every model is unusable.
   _ = io.list_names(folder.path()) catch e { fail Failure { outcome: :bad_input, message: "{e}" } }
 
   var models = Set<Text>()
   for link in links { models.extend([link.from.model, link.to.model]) }
-  Antennas.load(folder.path(), models.keys())
+  Antennas.load(folder.path(), models.keys(), margin_db)
 }
 
 fn outcome_of(findings: [Finding]) -> Outcome {
@@ -113,17 +115,17 @@ fn run(options: Options) -> Outcome {
       and any read_links(_) returned links { identical(screened, links) }
   }
 
-  claim before report.text(reported_links, reported, _, allowed_db) {
+  claim before report.text(reported_links, reported, _, allowed_db, _) {
     allowed_db == options.allowed and any screen.screen(screened, _, _) returned findings {
       identical(reported_links, screened) and identical(reported, findings)
     }
   }
 
   links = read_links(options.hops)
-  var models = load_antennas(options.patterns, links)
+  var models = load_antennas(options.patterns, links, options.margin)
   limits = Limits { allowed_db: options.allowed, worst_count: options.worst }
   findings = screen.screen(links, edit models, limits)
-  print(report.text(links, findings, models.unusable, options.allowed))
+  print(report.text(links, findings, models.unusable, options.allowed, options.margin))
   outcome_of(findings)
 }
 
@@ -165,7 +167,7 @@ fn judge_proposal(options: Options, file: cli.File) -> Outcome {
       }
   }
 
-  claim before report.proposal_text(_, reported_regions, reported, _, allowed_db) {
+  claim before report.proposal_text(_, reported_regions, reported, _, allowed_db, _) {
     allowed_db == options.allowed and any impact.assess(regions, _, _) returned assessments {
       identical(reported_regions, regions) and identical(reported, assessments)
     }
@@ -178,10 +180,14 @@ fn judge_proposal(options: Options, file: cli.File) -> Outcome {
   licensed = read_hops(options.hops)
   proposed = read_proposal(file, licensed)
   regions = Regions(licensed, proposed)
-  var models = load_antennas(options.patterns, regions.before + regions.after)
+  var models = load_antennas(options.patterns, regions.before + regions.after, options.margin)
   limits = Limits { allowed_db: options.allowed, worst_count: options.worst }
   assessments = impact.assess(regions, edit models, limits)
-  print(report.proposal_text(proposed, regions, assessments, models.unusable, options.allowed))
+  print(
+    report.proposal_text(
+      proposed, regions, assessments, models.unusable, options.allowed, options.margin,
+    )
+  )
   proposal_outcome(assessments)
 }
 

@@ -1,6 +1,7 @@
 // The report that a planner reads in the morning.
 import printf { replace_control_chars }
 import unicode
+import ./antennas { Margin }
 import ./hops { Link }
 import ./impact { Assessment, Impact, Regions }
 import ./proposal { Proposal }
@@ -11,6 +12,7 @@ pub fn text(
   findings: [Finding],
   unusable_models: Map<Text, Text>,
   allowed_db: AllowedDecibels,
+  margin_db: Margin,
 ) -> Text {
   var degraded = findings.filter(finding => finding.verdict is :degraded)
   degraded.sort_by(finding => -finding.degradation_db)
@@ -29,6 +31,7 @@ pub fn text(
     )
     + unusable_list(unusable_models)
     + summary(findings, allowed_db)
+    + margin_line(margin_db)
 }
 
 // Says only what the proposal does.
@@ -38,6 +41,7 @@ pub fn proposal_text(
   assessments: [Assessment],
   unusable_models: Map<Text, Text>,
   allowed_db: AllowedDecibels,
+  margin_db: Margin,
 ) -> Text {
   links = regions.after
   var harmed = assessments.filter(one => one.impact is :harmed)
@@ -60,6 +64,7 @@ pub fn proposal_text(
     + assessment_list("Not fully screened", links, unknown)
     + unusable_list(unusable_models)
     + proposal_summary(proposed, assessments, allowed_db)
+    + margin_line(margin_db)
 }
 
 // An empty list is left out.
@@ -152,6 +157,10 @@ fn proposal_summary(
     + "Receivers reached: {verdicts.join(", ")}\n"
     + "Pairs before: {pair_counts(assessments.filter_map(one => one.before))}\n"
     + "Pairs after: {pair_counts(assessments.map(one => one.after))}\n"
+}
+
+fn margin_line(margin_db: Margin) -> Text {
+  if margin_db > 0.0 { "Antenna margin: {margin_db} dB\n" } else { "" }
 }
 
 fn pair_counts(findings: [Finding]) -> Text {
