@@ -1,4 +1,5 @@
 import system { FakeLog }
+import ./antennas { Margin }
 import ./hop_file
 import ./samples { disk_with_patterns, hop_csv, proposal_csv, withdrawal }
 
@@ -18,10 +19,16 @@ fn regions_of(licensed_rows: [Text], proposal_rows: [Text]) -> Regions {
   Regions(licensed, hop_file.parse_proposal(proposal_csv([proposal_rows.join("\n")]), licensed))
 }
 
-fn load() -> Antennas { Antennas.load("patterns", ["dish", "horn", "missing"]) }
+fn load(margin_db: Margin) -> Antennas {
+  Antennas.load("patterns", ["dish", "horn", "missing"], margin_db)
+}
 
-fn Regions.assessed(self, allowed_db: AllowedDecibels = 1.0) -> List<Assessment> {
-  var antennas = load()
+fn Regions.assessed(
+  self,
+  allowed_db: AllowedDecibels = 1.0,
+  margin_db: Margin = 0.0,
+) -> List<Assessment> {
+  var antennas = load(margin_db)
   assess(self, edit antennas, Limits { allowed_db, worst_count: 2 })
 }
 
@@ -155,9 +162,13 @@ fn files_for(plan: [(GridHop, Fate)]) -> Files {
 
 fn name_of(link: Link) -> Text { "{link.hop} at {link.to.site}" }
 
-fn plain_screen(rows: [Text], allowed_db: AllowedDecibels) -> Map<Text, Finding> {
+fn plain_screen(
+  rows: [Text],
+  allowed_db: AllowedDecibels,
+  margin_db: Margin,
+) -> Map<Text, Finding> {
   links = hops.sorted_links(hop_file.parse(hop_csv([rows.join("\n")])))
-  var antennas = load()
+  var antennas = load(margin_db)
   findings = screen.screen(links, edit antennas, Limits { allowed_db, worst_count: 2 })
   Map.of(findings, finding => (name_of(links[finding.victim]), finding))
 }
@@ -175,13 +186,18 @@ table Allowance | db: AllowedDecibels {
 test "a proposal's figures are two plain screens', and no receiver that they'd flag gets by" (
   plan: Plan,
   allowed: Allowance,
+  margin: Margin?,
 ) {
   files = files_for(plan)
   if files.proposal.is_empty() { return }
+  margin_db = margin else 0.0
   regions = regions_of(files.before, files.proposal)
-  assessed =
-    Map.of(regions.assessed(allowed.db), one => (name_of(regions.after[one.after.victim]), one))
-  (before, after) = (plain_screen(files.before, allowed.db), plain_screen(files.after, allowed.db))
+  assessed = Map.of(
+    regions.assessed(allowed.db, margin_db),
+    one => (name_of(regions.after[one.after.victim]), one),
+  )
+  before = plain_screen(files.before, allowed.db, margin_db)
+  after = plain_screen(files.after, allowed.db, margin_db)
 
   expect assessed.all((name, _) => after.has(name))
   for name, now in after {
@@ -202,6 +218,7 @@ test "a proposal's figures are two plain screens', and no receiver that they'd f
 test "withdrawing hops, or changing them to what they are, harms nothing" (
   plan: Plan,
   allowed: Allowance,
+  margin: Margin?,
 ) {
   files = files_for(plan.map(((hop, fate)) => match fate {
     :change(_) => (hop, Fate.restate)
@@ -211,6 +228,29 @@ test "withdrawing hops, or changing them to what they are, harms nothing" (
 
   if files.proposal.is_empty() { return }
   expect regions_of(files.before, files.proposal)
-    .assessed(allowed.db)
+    .assessed(allowed.db, margin else 0.0)
     .all(one => one.impact is not :harmed)
+}
+
+test "a larger margin never lowers a receiver's interference, or clears it" (
+  plan: Plan,
+  allowed: Allowance,
+  one: Margin,
+  other: Margin,
+) {
+  rows = files_for(plan).after
+  (small, large) = if one < other { (one, other) } else { (other, one) }
+
+  // The two in the middle may differ only by rounding.
+  screens = [0.0, small, small.nextafter(large), large].map(
+    margin_db => plain_screen(rows, allowed.db, margin_db)
+  )
+  for at in 1..screens.size {
+    for name, less in screens[at - 1] {
+      more = screens[at].get(name) else panic("a margin lost a receiver")
+      expect more.interference.milliwatts >= less.interference.milliwatts
+      expect more.judged_pairs == less.judged_pairs
+      if less.verdict is :degraded { expect more.verdict is :degraded }
+    }
+  }
 }

@@ -149,14 +149,15 @@ def off_axis(antenna, aim, target):
     return math.degrees(math.acos(max(-1, min(1, (a * a + b * b - opposite * opposite) / (2 * a * b)))))
 
 
-def gain_at(pattern, angle):
+def gain_at(pattern, angle, margin):
     gain, rows = pattern
     for (low, at_low), (high, at_high) in zip(rows, rows[1:]):
         if angle <= high:
-            return 10 ** ((gain - at_low - (at_high - at_low) * (angle - low) / (high - low)) / 10)
+            measured = 10 ** ((gain - at_low - (at_high - at_low) * (angle - low) / (high - low)) / 10)
+            return min(measured * 10 ** (margin / 10), 10 ** (gain / 10))
 
 
-def model(hops, patterns):
+def model(hops, patterns, margin):
     """Returns a Result for each receiver, with its judged pairs worst first."""
     directions = [(hop, sender, receiver) for hop in hops for sender, receiver in [(hop.a, hop.b), (hop.b, hop.a)]
                   if sender.frequency_mhz]
@@ -175,7 +176,8 @@ def model(hops, patterns):
             distance = meters(sender, receiver)
             angles = off_axis(sender, aim, receiver), off_axis(receiver, wanted, sender)
             if distance > 0:
-                gains = gain_at(patterns[sender.antenna], angles[0]) * gain_at(patterns[receiver.antenna], angles[1])
+                gains = (gain_at(patterns[sender.antenna], angles[0], margin)
+                         * gain_at(patterns[receiver.antenna], angles[1], margin))
                 watts *= min(1, gains * (299.792458 / sender.frequency_mhz / (4 * math.pi * distance)) ** 2)
             judged.append(Pair(watts, other.name, sender.site, distance, *angles))
         noise = 1.380649e-23 * 290 * hop.bandwidth * 1e6 * 10 ** (hop.noise_figure / 10)
@@ -186,14 +188,14 @@ def model(hops, patterns):
     return results
 
 
-def proposal_model(licensed, after, proposed, patterns, allowed):
+def proposal_model(licensed, after, proposed, patterns, allowed, margin):
     """Returns each reached receiver's verdict, and its Results before and after, by hop and site."""
     sent = [(end.frequency_mhz, hop.bandwidth) for hop in licensed + after for end in [hop.a, hop.b]
             if hop.name in proposed and end.frequency_mhz]
     widths = {hop.name: hop.bandwidth for hop in after}
-    before = {(result.hop, result.site): result for result in model(licensed, patterns)}
+    before = {(result.hop, result.site): result for result in model(licensed, patterns, margin)}
     reached = []
-    for now in sorted(model(after, patterns)):
+    for now in sorted(model(after, patterns, margin)):
         if now.hop not in proposed and all(abs(now.megahertz - center) >= (widths[now.hop] + width) / 2
                                            for center, width in sent):
             continue
@@ -265,7 +267,15 @@ def expect_unusable(section, unusable):
     assert title == "Unusable antenna models:" and sorted(line.split(":")[0].strip() for line in lines) == unusable
 
 
-def expect_report(report, results, allowed, worst, unusable):
+def margin_option(margin):
+    return ["--margin", str(margin)] if margin else []
+
+
+def margin_line(margin):
+    return f"Antenna margin: {margin} dB\n" if margin else ""
+
+
+def expect_report(report, results, allowed, worst, unusable, margin):
     degraded = sorted((result for result in results if result.degradation > allowed),
                       key=lambda result: -result.degradation)
     unknown = [result for result in results if result.degradation <= allowed and result.unjudged]
@@ -281,18 +291,18 @@ def expect_report(report, results, allowed, worst, unusable):
     for section, result in zip(sections, degraded, strict=True):
         expect_section(section, result, ["degraded by ", *figure(result)], result.judged[:worst])
     assert summary == (f"Receivers: {len(degraded)} degraded by more than {allowed} dB, {clear} clear, "
-                       f"{len(unknown)} unknown\nPairs: {pair_counts(results)}\n"), summary
+                       f"{len(unknown)} unknown\nPairs: {pair_counts(results)}\n{margin_line(margin)}"), summary
 
 
-def check_proposal(hops, patterns, allowed, worst, unusable):
+def check_proposal(hops, patterns, allowed, worst, unusable, margin):
     rows, after = write_proposal(hops, 4)
     proposed = {hop.name for _, hop in rows}
-    reached = proposal_model(hops, after, proposed, patterns, allowed)
+    reached = proposal_model(hops, after, proposed, patterns, allowed, margin)
     harmed, relieved, unharmed, unknown = ([(was, now) for verdict, was, now in reached if verdict == wanted]
                                            for wanted in ["harmed", "relieved", "unharmed", "unknown"])
     assert harmed and relieved and unharmed and bool(unknown) == bool(unusable), "every verdict should come up"
 
-    run = subprocess.run(COMMAND + PROPOSAL + ["--allowed", str(allowed), "--worst", str(worst)],
+    run = subprocess.run(COMMAND + PROPOSAL + ["--allowed", str(allowed), "--worst", str(worst), *margin_option(margin)],
                          capture_output=True, text=True)
     assert run.returncode == (3 if unknown else 1), run
     *sections, summary = run.stdout.split("\n\n")
@@ -316,30 +326,31 @@ def check_proposal(hops, patterns, allowed, worst, unusable):
                        f"Receivers reached: {len(harmed)} harmed, {len(relieved)} relieved, "
                        f"{len(unharmed)} unharmed, {len(unknown)} unknown\n"
                        f"Pairs before: {pair_counts([was for _, was, _ in reached if was])}\n"
-                       f"Pairs after: {pair_counts([now for _, _, now in reached])}\n"), summary
+                       f"Pairs after: {pair_counts([now for _, _, now in reached])}\n{margin_line(margin)}"), summary
 
 
-def check_against_model():
+def check_against_model(margin):
     hops, patterns = write_region(300, 8)
-    results = model(hops, patterns)
-    run = subprocess.run(COMMAND, capture_output=True, text=True)
+    results = model(hops, patterns, margin)
+    run = subprocess.run(COMMAND + margin_option(margin), capture_output=True, text=True)
     assert (run.returncode, run.stderr) == (1, ""), run
-    expect_report(run.stdout, results, allowed=1, worst=3, unusable=[])
-    check_proposal(hops, patterns, allowed=1, worst=1, unusable=[])
+    expect_report(run.stdout, results, allowed=1, worst=3, unusable=[], margin=margin)
+    check_proposal(hops, patterns, allowed=1, worst=1, unusable=[], margin=margin)
 
 
-def check_awkward_region():
+def check_awkward_region(margin):
     hops, patterns = write_awkward_region()
-    results = model(hops, patterns)
+    results = model(hops, patterns, margin)
     distances = {round(pair.meters, 3) for result in results for pair in result.judged}
     assert {0, 3} <= distances, "some antennas should share a place, and some only a mast"
     assert len(results) < 2 * len(hops) - 50, "some hops should be one-way"
     assert any(result.unjudged and result.degradation > 2.5 for result in results), "some should say 'at least'"
 
-    run = subprocess.run(COMMAND + ["--allowed", "2.5", "--worst", "5"], capture_output=True, text=True)
+    run = subprocess.run(COMMAND + ["--allowed", "2.5", "--worst", "5", *margin_option(margin)],
+                         capture_output=True, text=True)
     assert run.returncode == 3, run
-    expect_report(run.stdout, results, allowed=2.5, worst=5, unusable=UNUSABLE)
-    check_proposal(hops, patterns, allowed=2.5, worst=2, unusable=UNUSABLE)
+    expect_report(run.stdout, results, allowed=2.5, worst=5, unusable=UNUSABLE, margin=margin)
+    check_proposal(hops, patterns, allowed=2.5, worst=2, unusable=UNUSABLE, margin=margin)
 
 
 def check_large_region(hop_count):
@@ -394,6 +405,7 @@ def descendants(pid):
             yield from descendants(child)
 
 
-check_against_model()
-check_awkward_region()
-check_large_region(int(sys.argv[1]) if len(sys.argv) > 1 else 4000)
+if __name__ == "__main__":
+    check_against_model(margin=0)
+    check_awkward_region(margin=0)
+    check_large_region(int(sys.argv[1]) if len(sys.argv) > 1 else 4000)
