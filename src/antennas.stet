@@ -29,20 +29,34 @@ pub type Antennas {
 
 pub data Lookup { model: Str, angle: OffAxisAngle }
 
-// Only `Antenna.gains` makes one, from Python's answer. For the proofs, it remembers the question.
-pub type Gain { pub readonly dbi: F64, model: ProofOnly<Text>, angle: ProofOnly<OffAxisAngle> }
+// Only `Antenna.gains` makes one, from Python's answer. For the proofs, it remembers the question,
+// and what it was worked out from.
+pub type Gain {
+  pub readonly dbi: F64,
+  model: ProofOnly<Text>,
+  angle: ProofOnly<OffAxisAngle>,
+  boresight_gain: ProofOnly<BoresightGain>,
+  pattern_db: ProofOnly<F64>,
+  margin_db: ProofOnly<Margin>,
+}
+  // The discrimination is the pattern's less the margin, but is never negative.
+  claim @pattern_db >= 0.0
+    and @dbi == @boresight_gain - (@pattern_db - @margin_db).max_ignoring_nan(0.0)
 
-// The gain is this model's at this angle, and is no more than the model's boresight gain.
+// The gain is this model's at this angle and margin, and is no more than the model's boresight
+// gain.
 pub spec fn Antennas.gives(self, gain: Gain, model: Str, angle: OffAxisAngle) -> Bool {
   gain.model == model
     and gain.angle == angle
+    and identical(gain.margin_db, @margin_db)
     and @usable.get(model) is some(antenna)
     and gain.dbi <= antenna.boresight_gain
 }
 
 // Nothing has changed since `earlier`, except that more models may have been set aside.
 pub spec fn Antennas.follows(self, earlier: Antennas) -> Bool {
-  (every model, _ in earlier.unusable { @unusable.has(model) })
+  identical(@margin_db, earlier.margin_db)
+    and (every model, _ in earlier.unusable { @unusable.has(model) })
     and every model, antenna in @usable {
       earlier.usable.get(model) is some(was) and antenna.boresight_gain == was.boresight_gain
     }
@@ -52,6 +66,7 @@ pub spec fn Antennas.follows(self, earlier: Antennas) -> Bool {
 // is set aside.
 pub fn Antennas.load(folder: Path, models: [Text], margin_db: Margin = 0.0) -> Antennas {
   claim every model in models { result.usable.has(model) or result.unusable.has(model) }
+  claim result.margin_db == margin_db
   claim never uses files except [read_pattern]
   claim before Antennas.set_aside(_, model, _) {
     read_pattern(_, model) failed _ or last consult<BoresightGain>(model, _) returned none
@@ -219,9 +234,16 @@ fn Antenna.gains(self, angles: [OffAxisAngle], margin_db: Margin) -> List<Gain> 
   claim every gain in result { gain.dbi <= @boresight_gain }
   claim every at, gain in result { gain.model == @model and gain.angle == angles[at] }
   claim any Patterns.discrimination(_, asked) returned decibels {
-    asked == angles and every at, gain in result {
-      gain.dbi == @boresight_gain - worst_discrimination(decibels[at], margin_db)
-    }
+    asked == angles and every at, gain in result { gain.pattern_db == decibels[at] }
+  }
+
+  claim every gain in result {
+    gain.boresight_gain == @boresight_gain and identical(gain.margin_db, margin_db)
+  }
+
+  // With no margin, a gain is exactly the pattern's.
+  claim if margin_db == 0.0 {
+    every gain in result { gain.dbi == @boresight_gain - gain.pattern_db }
   }
 
   var gains = List<Gain>()
@@ -230,6 +252,9 @@ fn Antenna.gains(self, angles: [OffAxisAngle], margin_db: Margin) -> List<Gain> 
       dbi: @boresight_gain - worst_discrimination(decibels, margin_db),
       model: @model,
       angle: proof_only(angles[at]),
+      boresight_gain: proof_only(@boresight_gain),
+      pattern_db: proof_only(decibels),
+      margin_db: proof_only(margin_db),
     })
   }
 

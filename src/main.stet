@@ -110,15 +110,18 @@ fn run(options: Options) -> Outcome {
   }
 
   // All that was read is screened, and the report is of that screen.
-  claim before screen.screen(screened, _, limits) {
+  claim before screen.screen(screened, used_models, limits) {
     limits.worst_count == options.worst
+      and used_models.margin_db == options.margin
       and any read_links(_) returned links { identical(screened, links) }
   }
 
-  claim before report.text(reported_links, reported, _, allowed_db, _) {
-    allowed_db == options.allowed and any screen.screen(screened, _, _) returned findings {
-      identical(reported_links, screened) and identical(reported, findings)
-    }
+  claim before report.text(reported_links, reported, _, allowed_db, margin_db) {
+    allowed_db == options.allowed
+      and margin_db == options.margin
+      and any screen.screen(screened, _, _) returned findings {
+        identical(reported_links, screened) and identical(reported, findings)
+      }
   }
 
   links = read_links(options.hops)
@@ -157,8 +160,9 @@ fn judge_proposal(options: Options, file: cli.File) -> Outcome {
   }
 
   // The regions are those of the two files, and the report and the outcome are of their screen.
-  claim before impact.assess(regions, _, limits) {
+  claim before impact.assess(regions, used_models, limits) {
     limits.worst_count == options.worst
+      and used_models.margin_db == options.margin
       and limits.allowed_db == options.allowed
       and any read_hops(_) returned licensed {
         any read_proposal(_, _) returned proposed {
@@ -167,10 +171,12 @@ fn judge_proposal(options: Options, file: cli.File) -> Outcome {
       }
   }
 
-  claim before report.proposal_text(_, reported_regions, reported, _, allowed_db, _) {
-    allowed_db == options.allowed and any impact.assess(regions, _, _) returned assessments {
-      identical(reported_regions, regions) and identical(reported, assessments)
-    }
+  claim before report.proposal_text(_, reported_regions, reported, _, allowed_db, margin_db) {
+    allowed_db == options.allowed
+      and margin_db == options.margin
+      and any impact.assess(regions, _, _) returned assessments {
+        identical(reported_regions, regions) and identical(reported, assessments)
+      }
   }
 
   claim if succeeds {
