@@ -53,6 +53,11 @@ pub spec fn Antennas.gives(self, gain: Gain, model: Str, angle: OffAxisAngle) ->
     and gain.dbi <= antenna.boresight_gain
 }
 
+// Python gave the same boresight gain and discrimination for both.
+pub spec fn Gain.has_the_answers_of(self, other: Gain) -> Bool {
+  @boresight_gain == other.boresight_gain and @pattern_db == other.pattern_db
+}
+
 // Nothing has changed since `earlier`, except that more models may have been set aside.
 pub spec fn Antennas.follows(self, earlier: Antennas) -> Bool {
   identical(@margin_db, earlier.margin_db)
@@ -264,4 +269,25 @@ fn Antenna.gains(self, angles: [OffAxisAngle], margin_db: Margin) -> List<Gain> 
 // However badly an antenna does, it has no more gain off its axis than on it.
 fn worst_discrimination(pattern_db: F64, margin_db: Margin) -> F64 {
   if pattern_db > margin_db { pattern_db - margin_db } else { 0.0 }
+}
+
+pub proof fn a_larger_margin_never_lowers_a_gain(less: Gain, more: Gain) {
+  require more.has_the_answers_of(less), less.margin_db <= more.margin_db
+
+  claim less.dbi <= more.dbi <= 100.0
+
+  (wide, narrow) = (less.pattern_db - less.margin_db, more.pattern_db - more.margin_db)
+  differences_keep_order(less.pattern_db, less.margin_db, more.margin_db)
+  differences_keep_order(
+    less.boresight_gain,
+    narrow.max_ignoring_nan(0.0),
+    wide.max_ignoring_nan(0.0),
+  )
+  differences_keep_order(less.boresight_gain, 0.0, narrow.max_ignoring_nan(0.0))
+}
+
+proof fn differences_keep_order(whole: F64, smaller: F64, larger: F64) {
+  require smaller <= larger, whole.is_finite() or (whole >= 0.0 and larger.is_finite())
+
+  claim whole - larger <= whole - smaller
 }

@@ -45,8 +45,12 @@ pub fn path(source: Link, victim: Link) -> InterferencePath {
 
 // `gains_dbi` is the sum of the two antennas' gains along the path.
 pub fn received_power(source: Link, victim: Link, meters: F64, gains_dbi: F64) -> Power {
+  Power.of_dbm(received_dbm(source, victim, meters, gains_dbi))
+}
+
+pub fn received_dbm(source: Link, victim: Link, meters: F64, gains_dbi: F64) -> F64 {
   loss_db = net_loss_db(meters, source.channel.hertz(), gains_dbi)
-  Power.of_dbm(source.power_dbm + decibels(source.channel.share_inside(victim.channel)) - loss_db)
+  source.power_dbm + decibels(source.channel.share_inside(victim.channel)) - loss_db
 }
 
 // The free-space formula fails at close range, where it would have more arrive than was sent. At no
@@ -59,4 +63,37 @@ fn net_loss_db(meters: F64, hertz: F64, gains_dbi: F64) -> F64 {
 
 fn free_space_loss_db(meters: F64, hertz: F64) -> F64 {
   2.0 * decibels(4.0 * pi * meters * hertz / light_meters_per_second)
+}
+
+pub proof fn more_gain_never_delivers_less(
+  source: Link,
+  victim: Link,
+  meters: F64,
+  less_dbi: F64,
+  more_dbi: F64,
+) {
+  require source.channel.overlaps(victim.channel), less_dbi <= more_dbi
+
+  claim not (received_dbm(source, victim, meters, more_dbi)
+    < received_dbm(source, victim, meters, less_dbi))
+
+  hertz = source.channel.hertz()
+  more_gain_never_loses_more(free_space_loss_db(meters, hertz), less_dbi, more_dbi)
+  more_loss_never_leaves_more(
+    source.power_dbm + decibels(source.channel.share_inside(victim.channel)),
+    net_loss_db(meters, hertz, more_dbi),
+    net_loss_db(meters, hertz, less_dbi),
+  )
+}
+
+proof fn more_gain_never_loses_more(loss_db: F64, less_dbi: F64, more_dbi: F64) {
+  require less_dbi <= more_dbi
+
+  claim (loss_db - more_dbi).max_ignoring_nan(0.0) <= (loss_db - less_dbi).max_ignoring_nan(0.0)
+}
+
+proof fn more_loss_never_leaves_more(sent_dbm: F64, less_db: F64, more_db: F64) {
+  require less_db <= more_db
+
+  claim not (sent_dbm - less_db < sent_dbm - more_db)
 }

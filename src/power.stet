@@ -54,6 +54,33 @@ pub proof fn adding_never_lowers_the_total(before: [Power], added: Power, after:
   }
 }
 
+pub proof fn stronger_powers_never_lower_the_total(less: [Power], more: [Power]) {
+  require less.size == more.size
+  require every at, power in less { power.milliwatts <= more[at].milliwatts }
+
+  claim sum_of_milliwatts(less) <= sum_of_milliwatts(more)
+
+  if less.size > 0 {
+    last = less.size - 1
+    stronger_powers_never_lower_the_total(less[..last], more[..last])
+    sums_keep_order(
+      sum_of_milliwatts(less[..last]),
+      less[last].milliwatts,
+      sum_of_milliwatts(more[..last]),
+      more[last].milliwatts,
+    )
+  }
+}
+
+proof fn sums_keep_order(a: Milliwatts, b: Milliwatts, larger_a: Milliwatts, larger_b: Milliwatts) {
+  require a <= larger_a, b <= larger_b
+
+  claim a + b <= larger_a + larger_b
+
+  rounding_keeps_order(a, larger_a, b)
+  rounding_keeps_order(b, larger_b, larger_a)
+}
+
 proof fn sum_grows_at_the_end(powers: [Power], last: Power) {
   claim sum_of_milliwatts(powers + [last]) == sum_of_milliwatts(powers) + last.milliwatts
 }
@@ -81,6 +108,11 @@ pub spec fn math_behaves(less: Power, more: Power, noise: Power) -> Bool {
   (smaller, larger) = (noise_rise(less, noise), noise_rise(more, noise))
   0.0 < noise.milliwatts < F64.infinity()
     and if 1.0 <= smaller <= larger { smaller.log10() <= larger.log10() }
+}
+
+// Turning these two levels into milliwatts keeps them in order. This too is supposed, and tested.
+pub spec fn pow_behaves(less_dbm: F64, more_dbm: F64) -> Bool {
+  more_dbm < less_dbm or F64(10.0).pow(less_dbm / 10.0) <= F64(10.0).pow(more_dbm / 10.0)
 }
 
 pub proof fn more_never_degrades_less(less: Power, more: Power, noise: Power) {

@@ -33,3 +33,12 @@ test "log10 keeps neighboring numbers in order, as the proofs suppose" (exponent
     number = next
   }
 }
+
+test "neighboring levels stay in order as milliwatts, as the proofs suppose" (level: Dbm) {
+  var dbm = level
+  for _ in 0..200 {
+    next = dbm.nextafter(F64.infinity())
+    expect Power.of_dbm(dbm).milliwatts <= Power.of_dbm(next).milliwatts
+    dbm = next
+  }
+}

@@ -309,3 +309,98 @@ pub proof fn another_pair_never_helps(
   powers = more.judged.map(pair => pair.power)
   power.adding_never_lowers_the_total(powers[..at], powers[at], powers[at + 1..])
 }
+
+// These are two findings for one receiver, from screens that differ only in their margins.
+pub proof fn a_larger_margin_never_helps(
+  links: [Link],
+  less: Finding,
+  more: Finding,
+  small: Antennas,
+  large: Antennas,
+  allowed_db: AllowedDecibels,
+) {
+  require less.is_screen_of(links, small, allowed_db), more.is_screen_of(links, large, allowed_db)
+  require less.victim == more.victim, small.margin_db <= large.margin_db
+  require less.judged.size == more.judged.size
+  require every at, pair in less.judged {
+    pair.is_repeated_by(more.judged[at], links, links[less.victim])
+  }
+
+  claim less.interference.milliwatts <= more.interference.milliwatts
+
+  prove every at, pair in less.judged {
+    pair.power.milliwatts <= more.judged[at].power.milliwatts
+  } by {
+    a_larger_margin_never_weakens_a_pair(
+      links,
+      links[less.victim],
+      pair,
+      more.judged[at],
+      small,
+      large,
+    )
+  }
+
+  power.stronger_powers_never_lower_the_total(
+    less.judged.map(pair => pair.power),
+    more.judged.map(pair => pair.power),
+  )
+}
+
+// `again` is the same pair, with the same answers from Python, and pow keeps their powers in order.
+spec fn Contribution.is_repeated_by(
+  self,
+  again: Contribution,
+  links: [Link],
+  victim: Link,
+) -> Bool {
+  source = links.get(@source) else return false
+  first_dbi = @transmit_gain.dbi + @receive_gain.dbi
+  again_dbi = again.transmit_gain.dbi + again.receive_gain.dbi
+  again.source == @source
+    and again.transmit_gain.has_the_answers_of(@transmit_gain)
+    and again.receive_gain.has_the_answers_of(@receive_gain)
+    and source.channel.overlaps(victim.channel)
+    and received_power(source, victim, @path.meters, first_dbi) returns _
+    and received_power(source, victim, again.path.meters, again_dbi) returns _
+    and power.pow_behaves(
+      pairs.received_dbm(source, victim, @path.meters, first_dbi),
+      pairs.received_dbm(source, victim, again.path.meters, again_dbi),
+    )
+}
+
+proof fn a_larger_margin_never_weakens_a_pair(
+  links: [Link],
+  victim: Link,
+  less: Contribution,
+  more: Contribution,
+  small: Antennas,
+  large: Antennas,
+) {
+  require less.is_worked_out(links, victim, small), more.is_worked_out(links, victim, large)
+  require less.is_repeated_by(more, links, victim), small.margin_db <= large.margin_db
+
+  claim less.power.milliwatts <= more.power.milliwatts
+
+  antennas.a_larger_margin_never_lowers_a_gain(less.transmit_gain, more.transmit_gain)
+  antennas.a_larger_margin_never_lowers_a_gain(less.receive_gain, more.receive_gain)
+  gains_keep_order(
+    less.transmit_gain.dbi, less.receive_gain.dbi, more.transmit_gain.dbi, more.receive_gain.dbi,
+  )
+  pairs.more_gain_never_delivers_less(
+    links[less.source],
+    victim,
+    less.path.meters,
+    less.transmit_gain.dbi + less.receive_gain.dbi,
+    more.transmit_gain.dbi + more.receive_gain.dbi,
+  )
+}
+
+proof fn gains_keep_order(a: F64, b: F64, larger_a: F64, larger_b: F64) {
+  require a <= larger_a <= 100.0, b <= larger_b <= 100.0
+
+  claim a + b <= larger_a + larger_b
+
+  prove a + b <= larger_a + b
+  prove larger_a + b <= larger_a + larger_b
+}
