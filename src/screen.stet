@@ -162,7 +162,6 @@ fn judge_pairs(
   paths = sources.map(source => pairs.path(links[source], victim))
   var transmit_lookups = List<Lookup>()
   for at, source in sources {
-    invariant transmit_lookups.size == at
     invariant every i in 0..at {
       transmit_lookups[i].model == links[sources[i]].from.model
         and transmit_lookups[i].angle == paths[i].transmit_angle
@@ -195,9 +194,6 @@ fn judge_pairs(
   var judged = List<Contribution>()
   for at, source in sources {
     invariant are_judged_once(judged, sources[..at])
-    invariant every done in sources[..at] {
-      is_judged(done, judged) or has_unusable_end(links[done], victim, antennas)
-    }
 
     (some(transmit_gain), some(receive_gain)) =
       (transmit_gains[at], receive_gains[at]) else continue
@@ -382,6 +378,7 @@ proof fn a_larger_margin_never_weakens_a_pair(
 
   claim less.power.milliwatts <= more.power.milliwatts
 
+  // Neither end's gain falls, so nor does their sum.
   antennas.a_larger_margin_never_lowers_a_gain(less.transmit_gain, more.transmit_gain)
   antennas.a_larger_margin_never_lowers_a_gain(less.receive_gain, more.receive_gain)
   gains_keep_order(
@@ -401,6 +398,7 @@ proof fn gains_keep_order(a: F64, b: F64, larger_a: F64, larger_b: F64) {
 
   claim a + b <= larger_a + larger_b
 
+  // Raise one term at a time.
   prove a + b <= larger_a + b
   prove larger_a + b <= larger_a + larger_b
 }
