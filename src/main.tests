@@ -578,3 +578,76 @@ test "the help describes the margin" with scenarios {
     expect run_command("--help").stdout.contains("--margin DB      how much less discrimination")
   })
 }
+
+test "a withdrawal can't hide a strong newcomer" with scenarios {
+  newcomer = "X,28,4,Westmoor,50.985,-2.100,140,dish-0.6m,7428,17,Far,50.99,-2.05,160,dish-0.6m,,"
+  with_example(hop_csv([h1, h2, h3, new_hop]), () => {
+    result = judge(proposal_csv([withdrawal("NEW"), "add,{newcomer}"]))
+    expect result.exit_code == 1
+    expect result.stdout == """
+      H1 at Beacon Hill, 7442 MHz: harmed, 25.75 dB before, 24.99 dB after
+        interference -70.5 dBm from 2 transmitters, noise -95.5 dBm
+        hop  from         dBm  share    km  tx angle  rx angle
+        X    Westmoor   -70.5   100%  28.3       1.0       1.8
+        H2   Oakfield  -119.2     0%  28.5      35.0      36.6
+
+      Proposed and unharmed:
+        X at Far, 7428 MHz: new, 0.00 dB after
+
+      Proposal: 1 added, 0 changed, 1 withdrawn, with 1 dB allowed
+      Receivers reached: 1 harmed, 0 relieved, 2 unharmed, 0 unknown
+      Pairs before: 4 judged, 0 not judged
+      Pairs after: 6 judged, 0 not judged
+
+      """
+  })
+}
+
+test "interference on a receiver's old channel can't hide that on its new one" with scenarios {
+  y = "Y,28,4,Millbrook,51.000,-2.000,180,dish-0.6m,7540,20,Hill Top,51.200,-1.990,260,dish-0.6m,,"
+  with_example(hop_csv([h1, h2, h3, new_hop, y]), () => {
+    result = judge(proposal_csv(["change,{new_hop.replace("7456", "7540")}"]))
+    expect result.exit_code == 1
+    expect result.stdout == """
+      NEW at Church End, 7540 MHz: harmed, 35.30 dB before, 7.91 dB after
+        interference -88.4 dBm from 1 transmitter, noise -95.5 dBm
+        hop  from         dBm  share   km  tx angle  rx angle
+        Y    Millbrook  -88.4   100%  5.7      77.0       1.2
+
+      Relieved:
+        H1 at Beacon Hill, 7442 MHz: 25.75 dB before, 0.02 dB after
+
+      Proposal: 0 added, 1 changed, 0 withdrawn, with 1 dB allowed
+      Receivers reached: 1 harmed, 1 relieved, 2 unharmed, 0 unknown
+      Pairs before: 6 judged, 0 not judged
+      Pairs after: 4 judged, 0 not judged
+
+      """
+  })
+}
+
+test "rounding can't hide a newcomer at a receiver that's drowned already" with scenarios {
+  drowned = "R,0.025,4,A,0,0,50,dish-0.6m,7000,20,B,0,0.1,50,dish-0.6m,,"
+  on_its_mast = "T,0.025,4,B,0,0.1,50,dish-0.6m,7000,40,E,0.1,0.1,50,dish-0.6m,,"
+  newcomer = "N,0.025,4,F,0,-0.1,50,dish-0.6m,7000,-46,G,0,-0.05,50,dish-0.6m,,"
+  with_example(hop_csv([drowned, on_its_mast]), () => {
+    result = judge(proposal_csv(["add,{newcomer}"]))
+    expect result.exit_code == 1
+    expect result.stdout == """
+      R at B, 7000 MHz: harmed, 166.00 dB before, 166.00 dB after
+        interference 40.0 dBm from 2 transmitters, noise -126.0 dBm
+        hop  from     dBm  share    km  tx angle  rx angle
+        T    B       40.0   100%   0.0       0.0       0.0
+        N    F     -120.5     0%  22.3       0.1       0.1
+
+      Proposed and unharmed:
+        N at G, 7000 MHz: new, 0.32 dB after
+
+      Proposal: 1 added, 0 changed, 0 withdrawn, with 1 dB allowed
+      Receivers reached: 1 harmed, 0 relieved, 2 unharmed, 0 unknown
+      Pairs before: 2 judged, 0 not judged
+      Pairs after: 6 judged, 0 not judged
+
+      """
+  })
+}
