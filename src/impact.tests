@@ -215,6 +215,42 @@ test "a proposal's figures are two plain screens', and no receiver that they'd f
   }
 }
 
+fn id_of(row: Str) -> Str { row.cut(',').0 }
+
+// Screens two hops by themselves, and returns the findings for `victim`'s receivers.
+fn screen_against(
+  victim: Text,
+  other: Text,
+  allowed_db: AllowedDecibels,
+  margin_db: Margin,
+) -> Map<Text, Finding> {
+  var findings = plain_screen([victim, other], allowed_db, margin_db)
+  findings.retain((name, _) => name.starts_with("{id_of(victim)} at "))
+  findings
+}
+
+test "no receiver gets by if an added hop alone would degrade it" (
+  plan: Plan,
+  allowed: Allowance,
+  margin: Margin?,
+) {
+  files = files_for(plan)
+  if files.proposal.is_empty() { return }
+  margin_db = margin else 0.0
+  regions = regions_of(files.before, files.proposal)
+  impacts = Map.of(
+    regions.assessed(allowed.db, margin_db),
+    one => (name_of(regions.after[one.after.victim]), one.impact),
+  )
+  for added in files.proposal.filter_map(row => row.strip_prefix("add,")) {
+    for victim in files.after.filter(row => row != added) {
+      for name, alone in screen_against(victim, added, allowed.db, margin_db) {
+        if alone.verdict is :degraded { expect impacts.get(name) is some(:harmed | :unknown) }
+      }
+    }
+  }
+}
+
 test "withdrawing hops, or changing them to what they are, harms nothing" (
   plan: Plan,
   allowed: Allowance,

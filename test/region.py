@@ -11,7 +11,7 @@ import signal
 import subprocess
 import sys
 import time
-from collections import namedtuple
+from collections import Counter, namedtuple
 from contextlib import suppress
 from pathlib import Path
 
@@ -188,6 +188,15 @@ def model(hops, patterns, margin):
     return results
 
 
+def rise(was, now):
+    """Adds up how far each hop's I/N went up."""
+    differences = Counter()
+    for sign, result in [(1, now), (-1, was)]:
+        for pair in result.judged:
+            differences[pair.hop] += sign * pair.watts / result.noise
+    return sum(difference for difference in differences.values() if difference > 0)
+
+
 def proposal_model(licensed, after, proposed, patterns, allowed, margin):
     """Returns each reached receiver's verdict, and its Results before and after, by hop and site."""
     sent = [(end.frequency_mhz, hop.bandwidth) for hop in licensed + after for end in [hop.a, hop.b]
@@ -203,7 +212,7 @@ def proposal_model(licensed, after, proposed, patterns, allowed, margin):
         if now.unjudged or was and was.unjudged:
             verdict = "unknown"
         elif now.degradation > allowed and (not was or was.degradation <= allowed
-                                            or 1 + now.watts / now.noise - was.watts / was.noise > 10 ** (allowed / 10)):
+                                            or 1 + rise(was, now) > 10 ** (allowed / 10)):
             verdict = "harmed"
         elif was and was.degradation > allowed >= now.degradation:
             verdict = "relieved"
