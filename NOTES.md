@@ -19,6 +19,7 @@ None.
 13. A margin of 0 gives exactly the report that no margin does.
 14. A larger margin never lowers any receiver's interference.
 15. One margin applies to the whole of a run: at both ends of every pair, and both before and after a proposal. The plain screens of rules 10 and 11 have that margin too.
+16. A receiver that an added hop alone would degrade is never called unharmed, whatever else the proposal does. That's the receiver as it is after, with the channel and noise that it then has.
 
 ## Other rules
 - Degradation is 10 log(1 + I/N), where N is thermal noise at 290 K in the hop's bandwidth, plus its noise figure. Exactly the allowed degradation is clear.
@@ -42,4 +43,4 @@ None.
 - A receiver that a proposal removes gets no verdict, and its pairs aren't counted, even before.
 - A rise of exactly the allowed degradation doesn't harm a receiver that was degraded already.
 - With a proposal, the models of the licensed hops are loaded first, even those of withdrawn hops, and then the proposal's. Unusable ones are listed in the order that they were set aside.
-- The rise is the difference of two totals, each good to about 16 digits. So on a receiver that's already degraded by more than about 150 dB, rounding can decide whether a rise of about 1 dB harms it.
+- Each hop's I/N is good to about 16 digits. So if one hop alone already degrades a receiver by more than about 150 dB, rounding can hide a further rise of about 1 dB from that same hop, as from its other end.

@@ -3,9 +3,12 @@ import ./antennas { Antennas }
 import ./channels { Channel }
 import ./hops { Hop, Link }
 import ./pairs { interferers }
-import ./power { Milliwatts, Power, decibels, math_behaves }
+import ./power { Power, decibels, math_behaves }
 import ./proposal { Proposal }
-import ./screen { AllowedDecibels, Contribution, Finding, Limits, WorstCount, screen_receiver }
+import ./rise { Exposure }
+import ./screen {
+  AllowedDecibels, Contribution, Finding, Limits, Screening, WorstCount, screen_receiver,
+}
 
 // Each region has its links as a plain screen of it would.
 pub data Regions { before: List<Link>, after: List<Link>, proposed_hops: Set<Text> }
@@ -26,9 +29,16 @@ pub fn Regions.is_proposed(self, link: Link) -> Bool { @proposed_hops.has(link.h
 
 pub type Impact = unknown | harmed | relieved | unharmed
 
-// Each finding's positions are in its own region. A new receiver has no finding before. The worst
-// contributors after include the proposal's strongest, even if that's one more than the limit.
-pub data Assessment { impact: Impact, before: Finding?, after: Finding, rise: ProofOnly<F64> }
+// Each finding's positions are in its own region. A new receiver has no finding before, and heard
+// nothing. The worst contributors after include the proposal's strongest, even if that's one more
+// than the limit.
+pub data Assessment {
+  impact: Impact,
+  before: Finding?,
+  after: Finding,
+  heard_before: ProofOnly<Exposure>,
+  heard_after: ProofOnly<Exposure>,
+}
 
 // Returns an assessment of each receiver that's reached, by hop and then site.
 pub fn assess(regions: Regions, edit antennas: Antennas, limits: Limits) -> List<Assessment> {
@@ -114,26 +124,27 @@ fn assess_receiver(
   claim antennas.follows(old antennas)
 
   link = regions.after[victim]
-  var before: Finding? = none
+  var before: Finding? = none, heard_before = Exposure([], regions.before, link.noise())
   if regions.before.find_where(was => is_same_receiver(was, link)) is some(at) {
-    before = screen_receiver(regions.before, at, edit antennas, limits)
+    Screening { finding, pairs } =
+      screen_receiver(regions.before, at, edit antennas, limits.allowed_db)
+    before = finding
+    heard_before = Exposure(pairs, regions.before, regions.before[at].noise())
   }
+
+  Screening { finding, pairs } =
+    screen_receiver(regions.after, victim, edit antennas, limits.allowed_db)
+  heard_after = Exposure(pairs, regions.after, link.noise())
 
   // The proposal's strongest contributor may be the weakest of all, so all are ranked at first.
-  rank_all = Limits { ..limits, worst_count: Int.max_value() }
-  ranked = screen_receiver(regions.after, victim, edit antennas, rank_all)
-  after = Finding {
-    ..ranked,
-    worst: regions.contributors_to_name(ranked.worst, limits.worst_count),
-  }
-
-  rise = interference_to_noise(after, regions.after)
-    - (before.map(was => interference_to_noise(was, regions.before)) else 0.0)
+  ranked = screen.worst_of(pairs, Int.max_value())
+  after = Finding { ..finding, worst: regions.contributors_to_name(ranked, limits.worst_count) }
   Assessment {
-    impact: impact_of(before, after, rise, limits.allowed_db),
+    impact: impact_of(before, after, rise.between(heard_before, heard_after), limits.allowed_db),
     before,
     after,
-    rise: proof_only(rise),
+    heard_before: proof_only(heard_before),
+    heard_after: proof_only(heard_after),
   }
 }
 
@@ -141,12 +152,6 @@ fn is_same_receiver(one: Link, other: Link) -> Bool {
   one.hop == other.hop and one.to.site == other.to.site
 }
 
-// A change may alter the receiver's own noise, so each region has its own.
-fn interference_to_noise(finding: Finding, links: [Link]) -> F64 {
-  finding.interference.ratio_to(links[finding.victim].noise())
-}
-
-// `rise` is I/N after less I/N before.
 fn impact_of(before: Finding?, after: Finding, rise: F64, allowed_db: AllowedDecibels) -> Impact {
   is_degraded = after.verdict is :degraded
   if after.unjudged_pairs > 0 { return :unknown }
@@ -161,7 +166,6 @@ fn impact_of(before: Finding?, after: Finding, rise: F64, allowed_db: AllowedDec
   }
 }
 
-// A fall may be below -1, which has no logarithm here.
 fn would_degrade_alone(rise: F64, allowed_db: AllowedDecibels) -> Bool {
   rise > 0.0 and decibels(1.0 + rise) > allowed_db
 }
@@ -204,13 +208,14 @@ pub spec fn Assessment.compares_screens(
       and regions.before.get(was.victim) is some(link)
       and link.hop == now.hop
       and link.to.site == now.to.site
-      and identical(
-        @rise,
-        @after.interference.milliwatts / now.noise().milliwatts
-          - was.interference.milliwatts / link.noise().milliwatts,
-      )
+      and @heard_before.is_of(was.judged, regions.before, link.noise())
+      and @heard_after.is_of(@after.judged, regions.after, now.noise())
     none => every link in regions.before { link.hop != now.hop or link.to.site != now.to.site }
   }
+}
+
+spec fn Assessment.rise(self) -> F64 {
+  rise.sum_of_rises(@heard_after.by_hop.keys(), @heard_before, @heard_after)
 }
 
 // The verdict is the first that fits.
@@ -225,7 +230,7 @@ spec fn Assessment.follows_the_rules(self, allowed_db: AllowedDecibels) -> Bool 
   if was.unjudged_pairs > 0 or @after.unjudged_pairs > 0 {
     @impact is :unknown
   } else if not is_clear
-      and (was_clear or (@rise > 0.0 and 10.0 * (1.0 + @rise).log10() > allowed_db)) {
+      and (was_clear or (@rise() > 0.0 and 10.0 * (1.0 + @rise()).log10() > allowed_db)) {
     @impact is :harmed
   } else if is_clear and not was_clear {
     @impact is :relieved
@@ -266,7 +271,8 @@ pub proof fn a_receiver_out_of_reach_is_untouched(regions: Regions, receiver: Li
   }
 }
 
-// This holds whatever is allowed, for a receiver that keeps its noise.
+// This holds whatever is allowed, for a receiver that keeps its noise and hears no more from any
+// hop.
 pub proof fn no_more_interference_is_no_harm(
   one: Assessment,
   was: Finding,
@@ -281,16 +287,14 @@ pub proof fn no_more_interference_is_no_harm(
   require identical(regions.before[was.victim].noise(), noise)
   require identical(regions.after[one.after.victim].noise(), noise)
   require one.after.interference.milliwatts <= was.interference.milliwatts
+  require every hop: Text {
+    one.heard_after.heard_from(hop) <= one.heard_before.heard_from(hop)
+  }
+
   require math_behaves(one.after.interference, was.interference, noise)
 
   claim one.impact is not :harmed
 
   power.more_never_degrades_less(one.after.interference, was.interference, noise)
-  less_is_no_rise(one.after.interference.milliwatts, was.interference.milliwatts, noise.milliwatts)
-}
-
-proof fn less_is_no_rise(less: Milliwatts, more: Milliwatts, noise: F64) {
-  require less <= more, 0.0 < noise < F64.infinity()
-
-  claim not (less / noise - more / noise > 0.0)
+  rise.no_stronger_hop_is_no_rise(one.heard_after.by_hop.keys(), one.heard_before, one.heard_after)
 }

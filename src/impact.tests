@@ -50,10 +50,30 @@ test "a degraded receiver is harmed only by a rise that would degrade it alone" 
   expect impact_on_victim([northern("A", 80)], ["add,{northern("B", 60)}"]) is :harmed
   expect impact_on_victim([northern("A", 80)], ["add,{northern("B", 57)}"]) is :unharmed
   expect impact_on_victim([northern("A", 80)], ["change,{northern("A", 70)}"]) is :unharmed
+}
 
-  // It's the whole proposal's rise that counts.
-  expect impact_on_victim([northern("A", 80)], ["add,{northern("B", 70)}", withdrawal("A")])
-    is :unharmed
+test "the rises of several hops add up, and a fall takes nothing off them" {
+  (loud, one_more) = (northern("A", 80), "add,{northern("B", 57)}")
+  fall = each("change,{northern("A", 80)}", "change,{northern("A", 70)}")
+  expect impact_on_victim([loud], [fall, one_more]) is :unharmed
+  expect impact_on_victim([loud], [fall, one_more, "add,{northern("C", 57)}"]) is :harmed
+  expect impact_on_victim([loud], ["add,{northern("B", 70)}", withdrawal("A")]) is :harmed
+}
+
+test "only the difference counts for a hop that interfered before, unless it has a new name" {
+  licensed = [northern("A", 80), northern("B", 57)]
+  expect impact_on_victim(licensed, ["change,{northern("B", 60)}"]) is :unharmed
+  expect impact_on_victim(licensed, [withdrawal("B"), "add,{northern("C", 60)}"]) is :harmed
+}
+
+// Its ends are due north and due south of V's receiver, which hears them equally well.
+fn two_way(north_dbm: Int, south_dbm: Int) -> Text {
+  "T,28,4,North,0.1,0,50,horn,7000,{north_dbm},South,-0.1,0,50,horn,7000,{south_dbm}"
+}
+
+test "a hop's two ends count together" {
+  expect impact_on_victim([two_way(50, 40)], ["change,{two_way(40, 49)}"]) is :unharmed
+  expect impact_on_victim([two_way(50, 40)], ["change,{two_way(49, 49)}"]) is :harmed
 }
 
 test "a rise of exactly what's allowed does no harm" {

@@ -8,8 +8,6 @@ pub fn Power.of_dbm(dbm: F64) -> Power { Power { milliwatts: F64(10.0).pow(dbm /
 
 pub fn Power.dbm(self) -> F64 { decibels(@milliwatts) }
 
-pub fn Power.ratio_to(self, other: Power) -> F64 { @milliwatts / other.milliwatts }
-
 pub fn decibels(ratio: F64) -> F64 { 10.0 * ratio.log10() }
 
 pub spec fn sum_of_milliwatts(powers: [Power]) -> F64 {

@@ -38,6 +38,9 @@ pub data Finding {
   judged: ProofOnly<List<Contribution>>,
 }
 
+// A finding that names no contributors yet, and the judged pairs to choose them from.
+pub data Screening { finding: Finding, pairs: List<Contribution> }
+
 pub fn screen(links: [Link], edit antennas: Antennas, limits: Limits) -> List<Finding> {
   // Every receiver has a finding, which accounts for each of its interferers.
   claim result.size == links.size
@@ -86,7 +89,9 @@ pub fn screen(links: [Link], edit antennas: Antennas, limits: Limits) -> List<Fi
       every pair in finding.judged { pair.is_worked_out(links, links[at], old antennas) }
     }
 
-    findings.push(screen_receiver(links, victim, edit antennas, limits))
+    Screening { finding, pairs: judged } =
+      screen_receiver(links, victim, edit antennas, limits.allowed_db)
+    findings.push(Finding { ..finding, worst: worst_of(judged, limits.worst_count) })
   }
 
   findings
@@ -96,21 +101,26 @@ pub fn screen_receiver(
   links: [Link],
   victim: Size,
   edit antennas: Antennas,
-  limits: Limits,
-) -> Finding {
+  allowed_db: AllowedDecibels,
+) -> Screening {
   require victim < links.size
 
-  claim result.victim == victim
-  claim result.judged_pairs + result.unjudged_pairs == interferers(links[victim], links).size
-  claim (result.verdict is :clear)
-    == (result.unjudged_pairs == 0 and result.degradation_db <= limits.allowed_db)
-  claim result.adds_up(links[victim].noise(), limits.allowed_db)
-  claim are_the_worst(result.worst, result.judged, limits.worst_count)
-  claim result.judged_pairs == result.judged.size
-    and are_judged_once(result.judged, interferers(links[victim], links))
-  claim every pair in result.judged { pair.is_worked_out(links, links[victim], old antennas) }
+  claim identical(result.pairs, result.finding.judged)
+  claim result.finding.victim == victim
+  claim result.finding.judged_pairs + result.finding.unjudged_pairs
+    == interferers(links[victim], links).size
+  claim (result.finding.verdict is :clear)
+    == (result.finding.unjudged_pairs == 0 and result.finding.degradation_db <= allowed_db)
+  claim result.finding.adds_up(links[victim].noise(), allowed_db)
+  claim result.finding.judged_pairs == result.finding.judged.size
+    and are_judged_once(result.finding.judged, interferers(links[victim], links))
+  claim every pair in result.finding.judged {
+    pair.is_worked_out(links, links[victim], old antennas)
+  }
+
   claim every source in interferers(links[victim], links) {
-    is_judged(source, result.judged) or has_unusable_end(links[source], links[victim], antennas)
+    is_judged(source, result.finding.judged)
+      or has_unusable_end(links[source], links[victim], antennas)
   }
 
   claim antennas.follows(old antennas)
@@ -121,19 +131,21 @@ pub fn screen_receiver(
   unjudged_pairs = sources.size - judged_pairs
   interference = power.total(judged.map(contribution => contribution.power))
   degradation_db = threshold_degradation_db(interference, links[victim].noise())
-  Finding {
+  finding = Finding {
     victim,
-    verdict: verdict(degradation_db, limits.allowed_db, unjudged_pairs),
+    verdict: verdict(degradation_db, allowed_db, unjudged_pairs),
     judged_pairs,
     unjudged_pairs,
     interference,
     degradation_db,
     judged: proof_only(judged),
-    worst: worst_of(judged, limits.worst_count),
+    worst: [],
   }
+
+  Screening { finding, pairs: judged }
 }
 
-fn worst_of(take judged: List<Contribution>, count: WorstCount) -> List<Contribution> {
+pub fn worst_of(take judged: List<Contribution>, count: WorstCount) -> List<Contribution> {
   claim are_the_worst(result, old judged, count)
 
   judged.sort_by(contribution => -contribution.power.milliwatts)
