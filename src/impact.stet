@@ -298,3 +298,41 @@ pub proof fn no_more_interference_is_no_harm(
   power.more_never_degrades_less(one.after.interference, was.interference, noise)
   rise.no_stronger_hop_is_no_rise(one.heard_after.by_hop.keys(), one.heard_before, one.heard_after)
 }
+
+// `alone` is all that the receiver hears from a hop that wasn't there before. If that would degrade
+// it, nothing else in the proposal gets it called unharmed or relieved.
+pub proof fn nothing_hides_a_newcomer(
+  one: Assessment,
+  newcomer: Text,
+  alone: Power,
+  noise: Power,
+  regions: Regions,
+  antennas: Antennas,
+  allowed_db: AllowedDecibels,
+) {
+  require one.compares_screens(regions, antennas, allowed_db)
+  require one.follows_the_rules(allowed_db)
+  require every link in regions.before { link.hop != newcomer }
+  require alone.milliwatts == rise.milliwatts_from(newcomer, one.after.judged, regions.after)
+  require identical(regions.after[one.after.victim].noise(), noise)
+  require power.threshold_degradation_db(alone, noise) > allowed_db
+  require math_behaves(alone, one.after.interference, noise)
+  require if one.before is not none {
+    0.0 < one.heard_before.noise.milliwatts < F64.infinity()
+      and power.log_behaves(power.noise_rise(alone, noise), 1.0 + one.rise())
+  }
+
+  claim one.impact is :harmed | :unknown
+
+  // The receiver is degraded after.
+  rise.a_hop_is_no_more_than_the_total(newcomer, one.after.judged, regions.after)
+  power.more_never_degrades_less(alone, one.after.interference, noise)
+
+  // If it was there before, the rise is too much as well.
+  if one.before is some(was) {
+    rise.a_hop_that_is_not_there_is_not_heard(newcomer, was.judged, regions.before)
+    power.only_interference_degrades(alone.milliwatts / noise.milliwatts)
+    rise.a_newcomer_counts_in_full(newcomer, one.heard_before, one.heard_after)
+    power.a_higher_ratio_never_degrades_less(alone.milliwatts / noise.milliwatts, one.rise())
+  }
+}

@@ -84,7 +84,7 @@ proof fn sum_grows_at_the_end(powers: [Power], last: Power) {
   claim sum_of_milliwatts(powers + [last]) == sum_of_milliwatts(powers) + last.milliwatts
 }
 
-proof fn rounding_keeps_order(smaller: Milliwatts, larger: Milliwatts, added: Milliwatts) {
+pub proof fn rounding_keeps_order(smaller: Milliwatts, larger: Milliwatts, added: Milliwatts) {
   require smaller <= larger
 
   claim smaller + added <= larger + added
@@ -104,9 +104,12 @@ pub spec fn noise_rise(interference: Power, noise: Power) -> F64 {
 // The noise is above 0 and finite, and log10 keeps the two rises in order. The prover can't follow
 // pow or log10, so proofs suppose this, and tests try it.
 pub spec fn math_behaves(less: Power, more: Power, noise: Power) -> Bool {
-  (smaller, larger) = (noise_rise(less, noise), noise_rise(more, noise))
   0.0 < noise.milliwatts < F64.infinity()
-    and if 1.0 <= smaller <= larger { smaller.log10() <= larger.log10() }
+    and log_behaves(noise_rise(less, noise), noise_rise(more, noise))
+}
+
+pub spec fn log_behaves(smaller: F64, larger: F64) -> Bool {
+  if 1.0 <= smaller <= larger { smaller.log10() <= larger.log10() }
 }
 
 // Turning these two levels into milliwatts keeps them in order. This too is supposed, and tested.
@@ -122,6 +125,26 @@ pub proof fn more_never_degrades_less(less: Power, more: Power, noise: Power) {
   prove 1.0 <= noise_rise(less, noise) <= noise_rise(more, noise)
 
   tenfold_keeps_order(noise_rise(less, noise).log10(), noise_rise(more, noise).log10())
+}
+
+pub proof fn a_higher_ratio_never_degrades_less(lower: F64, higher: F64) {
+  require 0.0 <= lower <= higher, log_behaves(1.0 + lower, 1.0 + higher)
+
+  claim decibels(1.0 + lower) <= decibels(1.0 + higher)
+
+  prove 1.0 <= 1.0 + lower <= 1.0 + higher
+
+  tenfold_keeps_order((1.0 + lower).log10(), (1.0 + higher).log10())
+}
+
+pub proof fn only_interference_degrades(ratio: F64) {
+  require ratio >= 0.0, decibels(1.0 + ratio) > 0.0
+
+  claim ratio > 0.0
+
+  prove F64(1.0).log10() == 0.0
+
+  if ratio == 0.0 { prove 1.0 + ratio == 1.0 }
 }
 
 proof fn tenfold_keeps_order(smaller: F64, larger: F64) {

@@ -1,7 +1,7 @@
 // How far a proposal raises a receiver's I/N. That's worked out hop by hop, since in a total one
 // hop's fall would cancel another's rise, and a strong hop would round a weaker one away.
 import ./hops { Link }
-import ./power { Milliwatts, Power }
+import ./power { Milliwatts, Power, sum_of_milliwatts }
 import ./screen { Contribution }
 
 // What a receiver hears in one region. A change may alter its own noise too.
@@ -23,10 +23,8 @@ pub fn Exposure.new(pairs: [Contribution], links: [Link], noise: Power) -> Expos
   Exposure { by_hop, noise }
 }
 
-// Both of the hop's ends count together.
-pub fn Exposure.heard_from(self, hop: Str) -> Milliwatts { @by_hop.get(hop) else 0.0 }
-
-fn Exposure.ratio_from(self, hop: Str) -> F64 { @heard_from(hop) / @noise.milliwatts }
+// One hop's I/N, with both of its ends together.
+fn Exposure.ratio_from(self, hop: Str) -> F64 { (@by_hop.get(hop) else 0.0) / @noise.milliwatts }
 
 // A hop that only interferes before can only have fallen.
 pub fn between(before: Exposure, after: Exposure) -> F64 {
@@ -44,6 +42,8 @@ pub fn between(before: Exposure, after: Exposure) -> F64 {
   rise
 }
 
+pub spec fn Exposure.heard_from(self, hop: Str) -> Milliwatts { @by_hop.get(hop) else 0.0 }
+
 pub spec fn Exposure.is_of(self, pairs: [Contribution], links: [Link], noise: Power) -> Bool {
   identical(@noise, noise)
     and every hop: Text { @heard_from(hop) == milliwatts_from(hop, pairs, links) }
@@ -58,6 +58,8 @@ pub spec fn milliwatts_from(hop: Str, pairs: [Contribution], links: [Link]) -> F
 }
 
 pub spec fn sum_of_rises(hops: [Str], before: Exposure, after: Exposure) -> F64 {
+  claim result >= 0.0
+
   last = hops.last() else return 0.0
   others = sum_of_rises(hops[..hops.size - 1], before, after)
   difference = after.heard_from(last) / after.noise.milliwatts
@@ -81,4 +83,61 @@ proof fn less_is_no_rise(less: Milliwatts, more: Milliwatts, noise: F64) {
   require less <= more, 0.0 < noise < F64.infinity()
 
   claim not (less / noise - more / noise > 0.0)
+}
+
+// A hop that wasn't heard before adds its whole I/N to the rise, even with rounding.
+pub proof fn a_newcomer_counts_in_full(newcomer: Str, before: Exposure, after: Exposure) {
+  require before.heard_from(newcomer) == 0.0
+  require 0.0 < before.noise.milliwatts < F64.infinity(),
+    0.0 < after.noise.milliwatts < F64.infinity()
+
+  claim sum_of_rises(after.by_hop.keys(), before, after)
+    >= after.heard_from(newcomer) / after.noise.milliwatts
+
+  if after.by_hop.has(newcomer) {
+    a_listed_newcomer_counts_in_full(newcomer, after.by_hop.keys(), before, after)
+  }
+}
+
+proof fn a_listed_newcomer_counts_in_full(
+  newcomer: Str,
+  hops: [Str],
+  before: Exposure,
+  after: Exposure,
+) {
+  require any hop in hops { hop == newcomer }
+  require before.heard_from(newcomer) == 0.0
+  require 0.0 < before.noise.milliwatts < F64.infinity(),
+    0.0 < after.noise.milliwatts < F64.infinity()
+
+  claim sum_of_rises(hops, before, after) >= after.heard_from(newcomer) / after.noise.milliwatts
+
+  if hops.last() is some(last) and last != newcomer {
+    a_listed_newcomer_counts_in_full(newcomer, hops[..hops.size - 1], before, after)
+  }
+}
+
+pub proof fn a_hop_that_is_not_there_is_not_heard(hop: Str, pairs: [Contribution], links: [Link]) {
+  require every link in links { link.hop != hop }
+
+  claim milliwatts_from(hop, pairs, links) == 0.0
+
+  if pairs.size > 0 {
+    a_hop_that_is_not_there_is_not_heard(hop, pairs[..pairs.size - 1], links)
+  }
+}
+
+pub proof fn a_hop_is_no_more_than_the_total(hop: Str, pairs: [Contribution], links: [Link]) {
+  claim milliwatts_from(hop, pairs, links) <= sum_of_milliwatts(pairs.map(pair => pair.power))
+
+  if pairs.last() is some(last) {
+    others = pairs[..pairs.size - 1]
+    a_hop_is_no_more_than_the_total(hop, others, links)
+    prove identical(pairs.map(pair => pair.power)[..others.size], others.map(pair => pair.power))
+    power.rounding_keeps_order(
+      milliwatts_from(hop, others, links),
+      sum_of_milliwatts(others.map(pair => pair.power)),
+      last.power.milliwatts,
+    )
+  }
 }
