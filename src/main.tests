@@ -651,3 +651,13 @@ test "rounding can't hide a newcomer at a receiver that's drowned already" with 
       """
   })
 }
+
+test "a frequency in GHz is refused, in a hops file or a proposal" with scenarios {
+  in_ghz = new_hop.replace("7456", "7.456")
+  reason = "a_frequency_mhz: must be at least 300 and at most 3000000"
+  with_example(hop_csv([h1, h2, h3, in_ghz]), () => {
+    expect run_command("hops.csv patterns") == refusal("hops.csv: {reason}, on line 5")
+    write_file("hops.csv", hop_csv([h1, h2, h3]))
+    expect judge(proposal_csv(["add,{in_ghz}"])) == refusal("proposal.csv: {reason}, on line 2")
+  })
+}
