@@ -4,7 +4,10 @@
 // The radio spectrum ends at 3,000 GHz.
 pub type Megahertz = Decimal(6) where 0 < it <= 3_000_000, "must be above 0 and at most 3000000"
 
-pub data Channel { center: Megahertz, width: Megahertz }
+// Microwaves begin at 300 MHz, so a lower figure is a slip, such as one in GHz.
+pub type Frequency = Megahertz where it >= 300
+
+pub data Channel { center: Frequency, width: Megahertz }
 
 // The edges are in half hertz, since a width may be an odd number of hertz.
 fn Channel.low_edge(self) -> Int { 2 * @center.units - @width.units }

@@ -292,3 +292,33 @@ test "a proposal needs each column once, even if it only withdraws" {
 test "in a hops file, actions are just other columns" {
   expect parse("action,{header},action\nwithdraw,{valid},x\n") == parse(hop_csv([valid]))
 }
+
+test "a frequency is from 300 MHz to 3,000 GHz, at either end and in either kind of file" {
+  (column, cell) = each(("a_frequency_mhz", "7100"), ("b_frequency_mhz", "7300"))
+  (megahertz, is_right) = each(
+    ("-7100", false),
+    ("0", false),
+    ("7.1", false),
+    ("299.999999", false),
+    ("300", true),
+    ("3000000", true),
+    ("3000000.000001", false),
+  )
+  row = valid.replace(cell, megahertz)
+  expected = if is_right {
+    "accepted"
+  } else {
+    "{column}: must be at least 300 and at most 3000000, on line 2"
+  }
+
+  expect refusal(hop_csv([row])) == expected
+  expect proposal_refusal(proposal_csv([each("change,{row}", "add,{row.replace("H1", "H3")}")]))
+    == expected
+  expect proposal_refusal(proposal_csv(["withdraw,{row}"])) == "accepted"
+}
+
+test "a bandwidth is from 1 Hz to 3,000 GHz" {
+  expect refusal_after("H1,28", "H1,{each("0.000001", "3000000")}") == "accepted"
+  expect refusal_after("H1,28", "H1,{each("0", "3000000.000001")}")
+    == "bandwidth_mhz: must be above 0 and at most 3000000, on line 2"
+}

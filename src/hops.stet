@@ -1,5 +1,5 @@
 // Hops, and the one-way links that they're made of.
-import ./channels { Channel, Megahertz }
+import ./channels { Channel, Frequency, Megahertz }
 import ./geometry { Position }
 import ./power { Power, decibels }
 
@@ -13,7 +13,7 @@ pub type NoiseFigure = F64 where 0.0 <= it <= 100.0, "must be from 0 to 100"
 const thermal_noise_dbm_per_hertz = -173.975
 
 pub data Station { site: Name, position: Position, model: Name }
-pub data Transmitter { frequency: Megahertz, power_dbm: Dbm }
+pub data Transmitter { frequency: Frequency, power_dbm: Dbm }
 
 // An end with no transmitter only receives.
 pub data End { station: Station, transmitter: Transmitter? }
