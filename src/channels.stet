@@ -1,13 +1,14 @@
 // Radio channels, and how much they overlap. Frequencies are exact, so that channels which only
 // touch are never taken to overlap.
 
-// The radio spectrum ends at 3,000 GHz.
-pub type Megahertz = Decimal(6) where 0 < it <= 3_000_000, "must be above 0 and at most 3000000"
+// Both are in MHz. The radio spectrum ends at 3,000 GHz. Microwaves begin at 300 MHz, so a lower
+// frequency is a slip, such as a figure in GHz.
+pub type Frequency = Decimal(6)
+  where 300 <= it <= 3_000_000, "must be at least 300 and at most 3000000"
 
-// Microwaves begin at 300 MHz, so a lower figure is a slip, such as one in GHz.
-pub type Frequency = Megahertz where it >= 300
+pub type Bandwidth = Decimal(6) where 0 < it <= 3_000_000, "must be above 0 and at most 3000000"
 
-pub data Channel { center: Frequency, width: Megahertz }
+pub data Channel { center: Frequency, width: Bandwidth }
 
 // The edges are in half hertz, since a width may be an odd number of hertz.
 fn Channel.low_edge(self) -> Int { 2 * @center.units - @width.units }

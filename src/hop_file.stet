@@ -1,7 +1,7 @@
 // Reads the CSV files that list a region's hops, and a proposal's.
 import csv
 import format
-import ./channels { Megahertz }
+import ./channels { Bandwidth, Frequency }
 import ./geometry { Height, Latitude, Longitude, Position }
 import ./hops { Dbm, End, Hop, Name, NoiseFigure, Station, Transmitter }
 import ./proposal { Proposal }
@@ -11,21 +11,21 @@ const same_place_m = 0.001
 
 data Row {
   hop: Name,
-  bandwidth_mhz: Megahertz,
+  bandwidth_mhz: Bandwidth,
   noise_figure_db: NoiseFigure,
   a_site: Name,
   a_latitude: Latitude,
   a_longitude: Longitude,
   a_height_m: Height,
   a_antenna: Name,
-  a_frequency_mhz: Megahertz?,
+  a_frequency_mhz: Frequency?,
   a_power_dbm: Dbm?,
   b_site: Name,
   b_latitude: Latitude,
   b_longitude: Longitude,
   b_height_m: Height,
   b_antenna: Name,
-  b_frequency_mhz: Megahertz?,
+  b_frequency_mhz: Frequency?,
   b_power_dbm: Dbm?,
 }
 
@@ -191,7 +191,7 @@ fn Row.to_hop(self) -> Hop {
   Hop { id: @hop, a, b, bandwidth: @bandwidth_mhz, noise_figure_db: @noise_figure_db }
 }
 
-fn transmitter(frequency_mhz: Megahertz?, power: Dbm?) -> Transmitter? {
+fn transmitter(frequency_mhz: Frequency?, power: Dbm?) -> Transmitter? {
   match (frequency_mhz, power) {
     (some(frequency), some(power_dbm)) => Transmitter { frequency, power_dbm }
     (none, none) => none

@@ -178,7 +178,7 @@ test "a cell that's out of range is refused, with its column" {
   expect refusal_after("50.1", "90.1") == "b_latitude: must be from -90 to 90, on line 2"
   expect refusal_after("50.1", "NaN") == "b_latitude: must be from -90 to 90, on line 2"
   expect refusal_after("7100", "0")
-    == "a_frequency_mhz: must be above 0 and at most 3000000, on line 2"
+    == "a_frequency_mhz: must be at least 300 and at most 3000000, on line 2"
   expect refusal_after("horn", " ") == "b_antenna: can't be blank, on line 2"
 }
 

@@ -1,5 +1,5 @@
 // Hops, and the one-way links that they're made of.
-import ./channels { Channel, Frequency, Megahertz }
+import ./channels { Bandwidth, Channel, Frequency }
 import ./geometry { Position }
 import ./power { Power, decibels }
 
@@ -18,7 +18,7 @@ pub data Transmitter { frequency: Frequency, power_dbm: Dbm }
 // An end with no transmitter only receives.
 pub data End { station: Station, transmitter: Transmitter? }
 
-pub data Hop { id: Name, a: End, b: End, bandwidth: Megahertz, noise_figure_db: NoiseFigure }
+pub data Hop { id: Name, a: End, b: End, bandwidth: Bandwidth, noise_figure_db: NoiseFigure }
   where a.station.site != b.station.site
 
 // One direction of a hop: a transmitter, and the receiver that it's meant for. Their antennas point
