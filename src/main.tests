@@ -661,3 +661,13 @@ test "a frequency in GHz is refused, in a hops file or a proposal" with scenario
     expect judge(proposal_csv(["add,{in_ghz}"])) == refusal("proposal.csv: {reason}, on line 2")
   })
 }
+
+test "a second proposal is refused, and doesn't replace the first" with scenarios {
+  with_example(hop_csv([h1, h2, h3, new_hop]), () => {
+    write_file("bad.csv", proposal_csv(["change,{new_hop.replace("7456,27", "7456,30")}"]))
+    write_file("proposal.csv", proposal_csv(["change,{new_hop.replace("7456", "7512")}"]))
+    expect run_command("hops.csv patterns --proposal bad.csv").exit_code == 1
+    result = run_command("hops.csv patterns --proposal bad.csv --proposal proposal.csv")
+    expect result.exit_code == 2 and result.stdout == "" and result.stderr.contains("--proposal")
+  })
+}
