@@ -671,3 +671,37 @@ test "a second proposal is refused, and doesn't replace the first" with scenario
     expect result.exit_code == 2 and result.stdout == "" and result.stderr.contains("--proposal")
   })
 }
+
+table Argument | option: Str | words: Str {
+  harmful      | "proposal"  | "--proposal bad.csv"
+  harmless     | "proposal"  | "--proposal good.csv"
+  joined       | "proposal"  | "--proposal=good.csv"
+  strict       | "allowed"   | "--allowed 0.5"
+  lenient      | "allowed"   | "--allowed 40"
+  no_margin    | "margin"    | "--margin 0"
+  some_margin  | "margin"    | "--margin 3"
+  one_worst    | "worst"     | "--worst 1"
+  two_worst    | "worst"     | "--worst 2"
+}
+
+type Arguments = List<Argument> where it.size <= 4
+
+test "a command is refused if it names two proposals, and any other option's last value is used" (
+  first: Arguments,
+  last: Arguments,
+) with scenarios {
+  all = first + last
+  with_example(hop_csv([h1, h2, h3, new_hop]), () => {
+    write_file("bad.csv", proposal_csv(["change,{new_hop.replace("7456,27", "7456,30")}"]))
+    write_file("good.csv", proposal_csv([withdrawal("H3")]))
+    result = run_command(
+      (first.map(one => one.words) + ["hops.csv patterns"] + last.map(one => one.words)).join(" ")
+    )
+    if all.count(one => one.option == "proposal") > 1 {
+      expect result.exit_code == 2 and result.stdout == "" and result.stderr.contains("--proposal")
+    } else {
+      used = Map.of(all, one => (one.option, one.words)).values()
+      expect result.exit_code <= 1 and result == run_command("hops.csv patterns {used.join(" ")}")
+    }
+  })
+}
