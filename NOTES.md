@@ -38,6 +38,7 @@ None.
 - One wrong row refuses the whole hops file. That includes a hop with no transmitter, or with its ends less than a millimeter apart. Blank rows, other columns and spaces around a cell's text are ignored, but a space outside a cell's quotes is refused.
 - A quote that's never closed, and a CR outside quotes with no LF after it, are refused in those words, and not as a line break in a cell.
 - Heights are from -1,000 to 100,000 m, powers from -100 to 100 dBm, gains from -100 to 100 dBi, and noise figures from 0 to 100 dB. Frequencies and bandwidths are whole numbers of hertz. Bandwidths are above 0 and up to 3,000 GHz, whatever the frequency.
+- If `--allowed`, `--margin` or `--worst` is repeated, its last value is used.
 - A proposal needs all of a hops file's columns, even if it only withdraws. A withdrawal's other cells may hold anything but a line break. Actions are in lower case.
 - An end that only transmitted before a change, and receives after it, is a new receiver. So is one whose site is renamed.
 - A receiver that a proposal removes gets no verdict, and its pairs aren't counted, even before.

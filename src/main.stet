@@ -39,6 +39,20 @@ table Outcome | exit_code: u8 {
 
 type Failure { outcome: Outcome, message: Text }
 
+fn read_options() -> Options {
+  options = cli.read<Options>("hop-screen")
+
+  // cli keeps only the last one, and if it were a List, the help would say that it can be repeated.
+  // No value can look like an option, and all that follows -- is an operand.
+  args = Env.args()
+  options_end = args.find_where(arg => arg == "--") else args.size
+  if args[..options_end].count(arg => arg.cut('=').0 == "--proposal") > 1 {
+    fail cli.invalid("hop-screen", "--proposal can only be given once")
+  }
+
+  options
+}
+
 fn read_links(file: cli.File) -> List<Link> {
   // No hop that was read is left out.
   claim if succeeds {
@@ -204,7 +218,7 @@ fn print(text: Str) {
 }
 
 fn main() -> u8 {
-  options = cli.read<Options>("hop-screen") catch e { return cli.report(e) }
+  options = read_options() catch e { return cli.report(e) }
   outcome = {
     if options.proposal is some(file) { judge_proposal(options, file) } else { run(options) }
   } catch failure {

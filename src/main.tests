@@ -705,3 +705,13 @@ test "a command is refused if it names two proposals, and any other option's las
     }
   })
 }
+
+test "a file that's called --proposal isn't a second proposal" with scenarios {
+  with_example(hop_csv([h1, h2]), () => {
+    expected = judge(proposal_csv([withdrawal("H2")]))
+    write_file("--proposal", hop_csv([h1, h2]))
+    expect run_command("--proposal proposal.csv -- --proposal patterns") == expected
+    write_file("--proposal", proposal_csv([withdrawal("H2")]))
+    expect run_command("hops.csv patterns --proposal=--proposal") == expected
+  })
+}
