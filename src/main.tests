@@ -715,3 +715,21 @@ test "a file that's called --proposal isn't a second proposal" with scenarios {
     expect run_command("hops.csv patterns --proposal=--proposal") == expected
   })
 }
+
+test "a proposal in place of the hops file is refused" with scenarios {
+  with_example(proposal_csv(["add,{new_hop}"]), () => {
+    expected = refusal(
+      "hops.csv: it has a column called action, so it looks like a proposal, which goes after --proposal"
+    )
+    expect run_command("hops.csv patterns") == expected
+    expect judge(proposal_csv(["add,{h1}"])) == expected
+  })
+}
+
+test "a hops file with no hops is refused" with scenarios {
+  with_example(hop_csv([]), () => {
+    expected = refusal("hops.csv: the file has no hops")
+    expect run_command("hops.csv patterns") == expected
+    expect judge(proposal_csv(["add,{new_hop}"])) == expected
+  })
+}
