@@ -289,8 +289,42 @@ test "a proposal needs each column once, even if it only withdraws" {
     == " action: appears twice, on line 2"
 }
 
-test "in a hops file, actions are just other columns" {
-  expect parse("action,{header},action\nwithdraw,{valid},x\n") == parse(hop_csv([valid]))
+const looks_like_a_proposal =
+  "it has a column called action, so it looks like a proposal, which goes after --proposal"
+
+test "no proposal passes for a hops file, however it's laid out" (
+  place: Place,
+  actions: List<Action>,
+  has_mark: Bool,
+  first: RowLayout,
+  others: RowLayout,
+) {
+  var names: List<Text> = header.split(',').map(name => "{name}")
+  names.insert(place, "action")
+  var text = (if has_mark { "\u{feff}" } else { "" }) + first.lines(names)
+  for at, action in actions {
+    row = if action is :withdraw { "H{at}{",".repeat(16)}" } else { row_named("H{at}") }
+    var cells: List<Text> = row.split(',').map(cell => "{cell}")
+    cells.insert(place, action.name)
+    text.add(others.lines(cells))
+  }
+
+  expect refusal(text) == looks_like_a_proposal
+}
+
+test "a column called action is reported before anything else that's wrong" {
+  text = each(
+    "action,{header},action\nwithdraw,{valid},x\n",
+    "action,hop\nwithdraw,H1\n",
+    proposal_csv(["add,{valid},\"\n\""]),
+    proposal_csv(["add,\"{valid}"]),
+  )
+  expect refusal(text) == looks_like_a_proposal
+}
+
+test "only a column can make a hops file look like a proposal" {
+  expect parse("{header},{each("Action", "actions", "transaction")}\n{valid},action\n")
+    == parse(hop_csv([valid]))
 }
 
 test "a frequency is from 300 MHz to 3,000 GHz, at either end and in either kind of file" {

@@ -67,6 +67,9 @@ fn read_links(file: cli.File) -> List<Link> {
 }
 
 fn read_hops(file: cli.File) -> List<Hop> {
+  // With no hops, every receiver would be clear, and no licensed one could be harmed.
+  claim if succeeds { result.size > 0 }
+
   text = read_text(file)
   hop_file.parse(text) catch e { fail refusal_of(file, "{e}") }
 }
