@@ -36,6 +36,7 @@ None.
 - Nothing is saved between runs. If the screen itself is stopped, it has to start again.
 - The order of the rows doesn't change the report. Ties go by the hops' names.
 - One wrong row refuses the whole hops file. That includes a hop with no transmitter, or with its ends less than a millimeter apart. Blank rows, other columns and spaces around a cell's text are ignored, but a space outside a cell's quotes is refused.
+- A hops file's column `action` is reported before any other fault in its header or rows. Like any column's name, it's matched in lower case, so `Action` is just another column.
 - A quote that's never closed, and a CR outside quotes with no LF after it, are refused in those words, and not as a line break in a cell.
 - Heights are from -1,000 to 100,000 m, powers from -100 to 100 dBm, gains from -100 to 100 dBi, and noise figures from 0 to 100 dB. Frequencies and bandwidths are whole numbers of hertz. Bandwidths are above 0 and up to 3,000 GHz, whatever the frequency.
 - If `--allowed`, `--margin` or `--worst` is repeated, its last value is used.

@@ -57,10 +57,14 @@ InvalidRow is Shown {
   fn text(self) -> Text { "line {@line}: {@problem.message}" }
 }
 
-pub data EmptyProposal {}
+pub table WrongFile     | message: Str {
+  no_hops               | "the file has no hops"
+  empty_proposal        | "the proposal has no hops"
+  looks_like_a_proposal | "it has a column called action, so it looks like a proposal, which goes after --proposal"
+}
 
-EmptyProposal is Shown {
-  fn text(self) -> Text { "the proposal has no hops" }
+WrongFile is Shown {
+  fn text(self) -> Text { @message }
 }
 
 // Refuses the whole file if any row is wrong, since a hop that was left out could be an interferer.
@@ -68,6 +72,7 @@ pub fn parse(text: Str) -> List<Hop> {
   // The screen tells a hop's own transmitters by its name, so a namesake's would be passed over.
   claim if succeeds { have_distinct_names(result) }
 
+  if has_action_column(text) { fail WrongFile.looks_like_a_proposal }
   options = csv.RecordOptions { trim_cells: true }
   tidy = without_clutter(text, csv.column_names<Row>())
   var reader = csv.named_reader(tidy, ','), ids = Set<Text>(), all = List<Hop>()
@@ -81,10 +86,28 @@ pub fn parse(text: Str) -> List<Hop> {
     all.push(row.to_hop_on(reader.line))
   }
 
-  // Only decoding checks the header, and the wrong file mustn't pass for a region with no hops.
-  if all.is_empty() { _ = csv.decode<Row>(tidy, ',', options) }
+  if all.is_empty() {
+    // Only decoding checks the header, and a wrong one says more about what the file is.
+    _ = csv.decode<Row>(tidy, ',', options)
+    fail WrongFile.no_hops
+  }
+
   all
 }
+
+// This looks no further than the header, and leaves a fault in that for `without_clutter` to
+// report.
+fn has_action_column(text: Str) -> Bool {
+  var reader = csv.reader(text, ',')
+  while reader.next() catch _ { false } {
+    if is_blank_row(reader.row) { continue }
+    return reader.row.any(name => name.trim() == "action")
+  }
+
+  false
+}
+
+fn is_blank_row(row: [Text]) -> Bool { row.all(cell => cell.is_blank()) }
 
 // A proposal is a hops file with one more column, and each name in it has to suit its action.
 pub fn parse_proposal(text: Str, licensed: [Hop]) -> Proposal {
@@ -111,7 +134,7 @@ pub fn parse_proposal(text: Str, licensed: [Hop]) -> Proposal {
     }
   }
 
-  if ids.is_empty() { fail EmptyProposal {} }
+  if ids.is_empty() { fail WrongFile.empty_proposal }
   proposed
 }
 
@@ -130,7 +153,7 @@ fn without_clutter(text: Str, needed_columns: [Text]) -> Text {
       fail InvalidRow { line: reader.line, problem: :line_break }
     }
 
-    if reader.row.all(cell => cell.is_blank()) { continue }
+    if is_blank_row(reader.row) { continue }
     if tidy.is_empty() {
       writer.write_row(without_unused_repeats(reader.row, needed_columns))
     } else {

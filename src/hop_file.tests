@@ -73,7 +73,7 @@ test "blank rows, other columns and spaces change no hop, and no error's line" (
 
   text = first.lines(names) + second.lines(cells)
   expect parse(text) == parse(hop_csv([valid]))
-  expect parse(first.lines(names) + second.lines([""])).is_empty()
+  expect refusal(first.lines(names) + second.lines([""])) == "the file has no hops"
 
   line = text.count("\n") + second.blank_rows_before.size + 1
   expect refusal(text + second.lines(cells)) == "line {line}: an earlier hop has the same name"
@@ -129,8 +129,11 @@ test "in a file that's accepted, each line after the header is blank or one hop"
     }
   }
 
-  hops = parse(lines.join(if is_crlf { "\r\n" } else { "\n" })) catch _ {
-    expect ([heading] + rows.filter_map(row => row)).any(typed => typed is not :word | :quoted)
+  hops = parse(lines.join(if is_crlf { "\r\n" } else { "\n" })) catch e {
+    if ([heading] + rows.filter_map(row => row)).all(typed => typed is :word | :quoted) {
+      expect ids.is_empty() and "{e}" == "the file has no hops"
+    }
+
     return
   }
 
@@ -189,7 +192,7 @@ test "a slip in a number is refused, and not read as another number" {
 }
 
 test "the header is checked even if there are no hops" {
-  expect refusal(hop_csv([])) == "accepted"
+  expect refusal(hop_csv([])) == "the file has no hops"
   expect refusal("hop\n") == "bandwidth_mhz: there's no column with this name, on line 1"
   expect refusal("") == "hop: there's no column with this name, on line 1"
 }

@@ -14,8 +14,13 @@ fn northern(id: Str, power_dbm: Int, model: Str = "horn") -> Text {
   "{id},28,4,Near,0.1,0,50,{model},7000,{power_dbm},Far,0.101,0,50,horn,,"
 }
 
+// A region may be empty, as when every hop is withdrawn, though a hops file may not.
+fn hops_of(rows: [Text]) -> List<Hop> {
+  if rows.is_empty() { [] } else { hop_file.parse(hop_csv([rows.join("\n")])) }
+}
+
 fn regions_of(licensed_rows: [Text], proposal_rows: [Text]) -> Regions {
-  licensed = hop_file.parse(hop_csv([licensed_rows.join("\n")]))
+  licensed = hops_of(licensed_rows)
   Regions(licensed, hop_file.parse_proposal(proposal_csv([proposal_rows.join("\n")]), licensed))
 }
 
@@ -187,7 +192,7 @@ fn plain_screen(
   allowed_db: AllowedDecibels,
   margin_db: Margin,
 ) -> Map<Text, Finding> {
-  links = hops.sorted_links(hop_file.parse(hop_csv([rows.join("\n")])))
+  links = hops.sorted_links(hops_of(rows))
   var antennas = load(margin_db)
   findings = screen.screen(links, edit antennas, Limits { allowed_db, worst_count: 2 })
   Map.of(findings, finding => (name_of(links[finding.victim]), finding))

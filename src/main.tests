@@ -213,7 +213,12 @@ test "the order of the ends, and of the rows, doesn't change the report" (grid: 
   with_region([], () => {
     write_file("hops.csv", header + "\n" + rows.join("\n"))
     first = run_command("hops.csv patterns --allowed 0")
-    expect first.exit_code <= 1 and first.stderr == ""
+    if grid.is_empty() {
+      expect first == refusal("hops.csv: the file has no hops")
+    } else {
+      expect first.exit_code <= 1 and first.stderr == ""
+    }
+
     write_file("hops.csv", header + "\n" + shuffled.join("\n"))
     expect run_command("hops.csv patterns --allowed 0") == first
   })
