@@ -738,3 +738,28 @@ test "a hops file with no hops is refused" with scenarios {
     expect judge(proposal_csv(["add,{new_hop}"])) == expected
   })
 }
+
+test "a comment that ends with a lone CR doesn't hide a pattern's next row" with scenarios {
+  rows = [
+    "V,28,4,A,0,0,50,dish-0.6m,7000,20,B,0,0.1,50,dish-0.6m,,",
+    "I,28,4,C,0.1,0,50,dish-0.6m,7000,20,D,0.2,0,50,dish-0.6m,,",
+    "U,0.025,4,J,1,0,50,dish-0.6m,300,20,K,1.1,0,50,dish-0.6m,,",
+  ]
+  with_example(hop_csv(rows), () => {
+    write_file(
+      "patterns/dish-0.6m.pat",
+      "GAIN 31\r\n0 0\n60 36\n# sidelobe\r90 30\n100 54\n180 56\n",
+    )
+    stdout = """
+      I at D, 7000 MHz: degraded by 11.55 dB
+        interference -84.3 dBm from 1 transmitter, noise -95.5 dBm
+        hop  from    dBm  share    km  tx angle  rx angle
+        V    A     -84.3   100%  22.1      90.0       0.0
+
+      Receivers: 1 degraded by more than 1 dB, 2 clear, 0 unknown
+      Pairs: 2 judged, 0 not judged
+
+      """
+    expect run_command("hops.csv patterns") == CommandResult { exit_code: 1, stdout }
+  })
+}
