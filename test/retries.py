@@ -16,8 +16,8 @@ from antenna_pattern import AntennaPattern
 class FailingFile(io.BytesIO):
     """Runs out of memory once, just after its `failing_read`th line has been read."""
 
-    def __init__(self, lines, failing_read):
-        super().__init__("".join(f"{line}\n" for line in lines).encode())
+    def __init__(self, contents, failing_read):
+        super().__init__(contents.encode())
         self._reads_left = failing_read
 
     def __next__(self):
@@ -35,14 +35,18 @@ def ask_twice(question):
         return question()
 
 
-def outcome(lines, failing_read):
+def outcome_of(contents, failing_read):
     """Returns the pattern's gain and some of its discriminations, or its last words."""
-    pattern = AntennaPattern("a.pat", FailingFile(lines, failing_read))
+    pattern = AntennaPattern("a.pat", FailingFile(contents, failing_read))
     with redirect_stderr(io.StringIO()) as log:
         try:
             return ask_twice(pattern.boresight_gain), ask_twice(lambda: pattern.discrimination([45, 180]))
         except SystemExit:
             return log.getvalue()
+
+
+def outcome(lines, failing_read):
+    return outcome_of("".join(f"{line}\n" for line in lines), failing_read)
 
 
 def check_samples():
@@ -61,6 +65,7 @@ def check_every_short_file():
                 assert outcome(lines, failing_read) == undisturbed, (lines, failing_read)
 
 
-with mock.patch("os._exit", sys.exit):
-    check_every_short_file()
-    check_samples()
+if __name__ == "__main__":
+    with mock.patch("os._exit", sys.exit):
+        check_every_short_file()
+        check_samples()
