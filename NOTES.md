@@ -20,6 +20,7 @@ None.
 14. A larger margin never lowers any receiver's interference.
 15. One margin applies to the whole of a run: at both ends of every pair, and both before and after a proposal. The plain screens of rules 10 and 11 have that margin too.
 16. A receiver that an added hop alone would degrade is never called unharmed, whatever else the proposal does. That's the receiver as it is after, with the channel and noise that it then has.
+17. A pattern gives the same answers whether its lines end at LF, at CR LF or at a lone CR.
 
 ## Other rules
 - Degradation is 10 log(1 + I/N), where N is thermal noise at 290 K in the hop's bandwidth, plus its noise figure. Exactly the allowed degradation is clear.

@@ -1,7 +1,8 @@
 """Reads antenna pattern files into pattern objects, and interpolates them.
 
 A file has the boresight gain in dBi, and then a table of off-axis angles in
-degrees, each with its discrimination in dB. A # begins a comment.
+degrees, each with its discrimination in dB. A # begins a comment. A line ends
+at LF, at CR LF, or at a lone CR.
 
     GAIN 38.5
     0    0
@@ -27,12 +28,19 @@ from bisect import bisect_right
 _NUMBER = re.compile(r"[+-]?([0-9]+(\.[0-9]*)?|\.[0-9]+)([eE][+-]?[0-9]+)?")
 
 
+def _lines_of(stream):
+    # A binary file splits only at LF. Bytes split at LF, CR LF and CR, and unlike text, at no others.
+    for piece in stream:
+        yield from piece.splitlines()
+
+
 class AntennaPattern:
     def __init__(self, name, stream):
         """`stream` is the file, seekable and open in binary mode, and `name` is for messages."""
         self._name = name
         self._stream = stream
         self._lock = threading.Lock()
+        self._lines = None
         self._line_number = 0
         self._gain = None
         self._segments = None
@@ -64,6 +72,7 @@ class AntennaPattern:
     def _read_gain(self):
         # An earlier read may have been cut short, as by a MemoryError.
         self._stream.seek(0)
+        self._lines = _lines_of(self._stream)
         self._line_number = 0
         words = self._next_words()
         if len(words) != 2 or words[0].upper() != "GAIN":
@@ -101,7 +110,7 @@ class AntennaPattern:
 
     def _next_words(self):
         """Returns the words of the next line that has any, or none at the end of the file."""
-        for line in self._stream:
+        for line in self._lines:
             self._line_number += 1
             words = line.decode("utf-8-sig", "replace").partition("#")[0].split()
             if words:
