@@ -75,8 +75,10 @@ proof fn sums_keep_order(a: Milliwatts, b: Milliwatts, larger_a: Milliwatts, lar
 
   claim a + b <= larger_a + larger_b
 
-  // Raise one term at a time.
+  // Raise the first term.
   rounding_keeps_order(a, larger_a, b)
+
+  // Then raise the second.
   rounding_keeps_order(b, larger_b, larger_a)
 }
 

@@ -189,6 +189,7 @@ fn judge_pairs(
   receive_gains =
     antennas.gains(paths.map(path => Lookup { model: victim.to.model, angle: path.receive_angle }))
 
+  // At each end of a pair, the gain is that antenna's own, or its model is unusable.
   prove every at, source in sources {
     match transmit_gains[at] {
       some(gain) => (old antennas).gives(gain, links[source].from.model, paths[at].transmit_angle)
@@ -410,7 +411,9 @@ proof fn gains_keep_order(a: F64, b: F64, larger_a: F64, larger_b: F64) {
 
   claim a + b <= larger_a + larger_b
 
-  // Raise one term at a time.
+  // Raise the first term.
   prove a + b <= larger_a + b
+
+  // Then raise the second.
   prove larger_a + b <= larger_a + larger_b
 }
