@@ -197,6 +197,21 @@ test "the header is checked even if there are no hops" {
   expect refusal("") == "hop: there's no column with this name, on line 1"
 }
 
+test "a hops file's missing column is reported at its first hop, if that row's length is right" {
+  short_header = header.trim_suffix(",b_power_dbm")
+  expect refusal("{short_header}\n\n{valid.trim_suffix(",23")}\n")
+    == "b_power_dbm: there's no column with this name, on line 3"
+  expect refusal("{short_header}\n{valid}\n")
+    == "a row has a different number of cells than the header, on line 2"
+}
+
+test "the first line break or stray quote is reported, before any wrong column or hop" {
+  start = "{each(header, "hop,hop")}\n{valid.replace("Farm", "Mill")}\n"
+  expect refusal("{start}\"\n\"\nx\"\n")
+    == "line 3: a cell has a line break, and a stray quote may be the cause"
+  expect refusal("{start}x\"\n\"\n\"\n").starts_with("an unquoted cell contains a quote, on line 3")
+}
+
 test "a damaged file is read or refused, and never panics" (position: u16, new_byte: u8) {
   var bytes = hop_csv([valid, valid.replace("H1", "H2")]).into_bytes()
   bytes[Int(position) % bytes.size] = new_byte
@@ -321,6 +336,8 @@ test "a column called action is reported before anything else that's wrong" {
     "action,hop\nwithdraw,H1\n",
     proposal_csv(["add,{valid},\"\n\""]),
     proposal_csv(["add,\"{valid}"]),
+    "\"a\nnote\",action\n",
+    "\"\n\"\naction\n",
   )
   expect refusal(text) == looks_like_a_proposal
 }

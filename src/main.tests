@@ -763,3 +763,162 @@ test "a comment that ends with a lone CR doesn't hide a pattern's next row" with
     expect run_command("hops.csv patterns") == CommandResult { exit_code: 1, stdout }
   })
 }
+
+test "in a spreadsheet's file, tied receivers and contributors go by their hops' names"
+    with scenarios {
+  spaced = " {new_hop.trim_prefix("NEW,").replace(",", " , ")} "
+  lines = [
+    "\u{feff}note,{header.trim_prefix("hop,")},hop,note",
+    "x,{spaced},NEW,y",
+    ",,,",
+    "",
+    ", {h1.trim_prefix("H1,").replace(",", " , ")} ,H1,\"a, b\"",
+    "z,{spaced},ALT,",
+  ]
+  with_example(lines.join("\r\n"), () => {
+    result = run_command("hops.csv patterns --worst 1 --allowed 80 --worst 2 --allowed 20")
+    expect result.exit_code == 1
+    expect result.stdout == """
+      ALT at Church End, 7456 MHz: degraded by 52.45 dB
+        interference -43.1 dBm from 2 transmitters, noise -95.5 dBm
+        hop  from         dBm  share    km  tx angle  rx angle
+        NEW  Westmoor   -43.1    98%  12.9       0.0       0.0
+        H1   Millbrook  -60.2     2%   5.7       5.1       1.2
+
+      NEW at Church End, 7456 MHz: degraded by 52.45 dB
+        interference -43.1 dBm from 2 transmitters, noise -95.5 dBm
+        hop  from         dBm  share    km  tx angle  rx angle
+        ALT  Westmoor   -43.1    98%  12.9       0.0       0.0
+        H1   Millbrook  -60.2     2%   5.7       5.1       1.2
+
+      H1 at Beacon Hill, 7442 MHz: degraded by 28.76 dB
+        interference -66.8 dBm from 2 transmitters, noise -95.5 dBm
+        hop  from        dBm  share    km  tx angle  rx angle
+        ALT  Westmoor  -69.8    50%  28.3       4.4       1.8
+        NEW  Westmoor  -69.8    50%  28.3       4.4       1.8
+
+      Receivers: 3 degraded by more than 20 dB, 1 clear, 0 unknown
+      Pairs: 6 judged, 0 not judged
+
+      """
+  })
+}
+
+test "a narrow channel counts for the part that overlaps, and one that only touches doesn't"
+    with scenarios {
+  rows = [
+    "V,28,4,A,0,0,50,dish-0.6m,7000,20,B,0,0.1,50,dish-0.6m,7000,20",
+    "TOUCH,28,4,C,0,-0.1,50,dish-0.6m,7028,20,D,0,-0.05,50,dish-0.6m,,",
+    "NARROW,3.5,4,E,0.01,-0.2,50,dish-0.6m,6986.875,10,F,0.01,-0.15,50,dish-0.6m,,",
+  ]
+  with_example(hop_csv(rows), () => {
+    result = run_command("hops.csv patterns")
+    expect result.exit_code == 1
+    expect result.stdout == """
+      V at B, 7000 MHz: degraded by 21.52 dB
+        interference -74.0 dBm from 1 transmitter, noise -95.5 dBm
+        hop     from    dBm  share    km  tx angle  rx angle
+        NARROW  E     -74.0   100%  33.4       1.9       1.9
+
+      Receivers: 1 degraded by more than 1 dB, 3 clear, 0 unknown
+      Pairs: 4 judged, 0 not judged
+
+      """
+  })
+}
+
+test "a transmitter in a receiver's own place arrives in full, across the date line too"
+    with scenarios {
+  rows = [
+    "V,28,4,Taveuni,-16.8,179.95,50,dish-0.6m,7000,20,Reef,-16.8,-179.9,50,dish-0.6m,,",
+    "S,28,4,Reef,-16.8,-179.9,50,dish-1.8m,7000,10,Point,-16.7,179.9,80,dish-1.8m,,",
+  ]
+  with_example(hop_csv(rows), () => {
+    result = run_command("hops.csv patterns")
+    expect result.exit_code == 1
+    expect result.stdout == """
+      V at Reef, 7000 MHz: degraded by 105.50 dB
+        interference 10.0 dBm from 1 transmitter, noise -95.5 dBm
+        hop  from   dBm  share   km  tx angle  rx angle
+        S    Reef  10.0   100%  0.0       0.0       0.0
+
+      Receivers: 1 degraded by more than 1 dB, 1 clear, 0 unknown
+      Pairs: 2 judged, 0 not judged
+
+      """
+  })
+}
+
+test "two small rises harm a receiver together, though its total falls" with scenarios {
+  victim = "V,28,4,West,0,-0.1,50,dish-0.6m,7000,20,Hub,0,0,50,dish-0.6m,,"
+  loud = "LOUD,28,4,Far,0,-0.3,50,dish-0.6m,7000,0,Mid,0,-0.2,50,dish-0.6m,,"
+  with_example(hop_csv([victim, loud]), () => {
+    result = judge(proposal_csv([
+      "change,{loud.replace("7000,0", "7000,-3")}",
+      "add,P,28,4,P Low,0.05,-0.3,50,dish-0.6m,7000,12,P High,0.05,-0.25,50,dish-0.6m,,",
+      "add,Q,28,4,Q Low,-0.05,-0.3,50,dish-0.6m,7000,11,Q High,-0.05,-0.25,50,dish-0.6m,,",
+    ]))
+    expect result.exit_code == 1
+    expect result.stdout == """
+      V at Hub, 7000 MHz: harmed, 17.50 dB before, 14.62 dB after
+        interference -81.0 dBm from 3 transmitters, noise -95.5 dBm
+        hop   from      dBm  share    km  tx angle  rx angle
+        LOUD  Far     -81.1    99%  33.4       0.1       0.1
+        P     P Low  -103.3     1%  33.9       9.4       9.4
+        Q     Q Low  -104.3     0%  33.9       9.4       9.4
+
+      Proposed and unharmed:
+        LOUD at Mid, 7000 MHz: 0.00 dB before, 0.11 dB after
+        P at P High, 7000 MHz: new, 0.00 dB after
+        Q at Q High, 7000 MHz: new, 0.00 dB after
+
+      Proposal: 2 added, 1 changed, 0 withdrawn, with 1 dB allowed
+      Receivers reached: 1 harmed, 0 relieved, 3 unharmed, 0 unknown
+      Pairs before: 2 judged, 0 not judged
+      Pairs after: 12 judged, 0 not judged
+
+      """
+  })
+}
+
+test "renaming a degraded receiver's site makes it new, and so harmed" with scenarios {
+  with_example(hop_csv([h1, h2, h3, new_hop]), () => {
+    result = judge(proposal_csv(["change,{new_hop.replace("Church End", "Church Lane")}"]))
+    expect result.exit_code == 1
+    expect result.stdout == """
+      NEW at Church Lane, 7456 MHz: harmed, new, 35.30 dB after
+        interference -60.2 dBm from 2 transmitters, noise -95.5 dBm
+        hop  from          dBm  share    km  tx angle  rx angle
+        H1   Millbrook   -60.2   100%   5.7       5.1       1.2
+        H2   Oakfield   -135.4     0%  18.0      64.2      72.1
+
+      Proposal: 0 added, 1 changed, 0 withdrawn, with 1 dB allowed
+      Receivers reached: 1 harmed, 0 relieved, 2 unharmed, 0 unknown
+      Pairs before: 4 judged, 0 not judged
+      Pairs after: 6 judged, 0 not judged
+
+      """
+  })
+}
+
+test "withdrawing every hop harms nothing, even with 0 dB allowed" with scenarios {
+  with_example(hop_csv([h1, h2, h3, new_hop]), () => {
+    rows = ["withdraw,{h1}", "withdraw,{h2}", "withdraw,{h3}", "withdraw,{new_hop}"]
+    result = judge(proposal_csv([rows.join("\n")]), "--allowed 0")
+    expect result.exit_code == 0
+    expect result.stdout == """
+      Proposal: 0 added, 0 changed, 4 withdrawn, with 0 dB allowed
+      Receivers reached: 0 harmed, 0 relieved, 0 unharmed, 0 unknown
+      Pairs before: 0 judged, 0 not judged
+      Pairs after: 0 judged, 0 not judged
+
+      """
+  })
+}
+
+test "a proposal that only withdraws still needs every column" with scenarios {
+  with_example(hop_csv([h1, h2, h3, new_hop]), () => {
+    expect judge("\naction,hop\nwithdraw,NEW\n")
+      == refusal("proposal.csv: bandwidth_mhz: there's no column with this name, on line 2")
+  })
+}

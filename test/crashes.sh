@@ -167,3 +167,42 @@ sed 's/3_5/3/' patterns/dish-0.6m.pat > patterns/mended.pat
 expect_exit 3 --proposal proposal.csv
 diff expected out
 [ "$(grep -cF "dish-0.6m.pat, line" err)" = 2 ] || fail "expected two crashes for both regions"
+
+# One model's table crashes Python, and spoils only its own pairs. No pair needs the idle model's
+# table, so its fault isn't reported.
+{
+  head -n 2 hops.csv
+  echo 'H2,28,4,Oakfield,51.150,-2.050,150,cracked,7442,20,Longdown,51.160,-1.850,210,dish-0.6m,7596,20'
+  echo 'H3,14,5,Castle Farm,50.900,-1.900,120,idle,7477,18,Quarry,50.850,-1.750,170,dish-1.8m,7631,18'
+  tail -n 1 hops.csv
+} > idle.csv
+cat > expected <<'END'
+NEW at Church End, 7456 MHz: degraded by at least 35.30 dB
+  interference -60.2 dBm from 1 transmitter, noise -95.5 dBm
+  1 of 2 pairs not judged
+  hop  from         dBm  share   km  tx angle  rx angle
+  H1   Millbrook  -60.2   100%  5.7       5.1       1.2
+
+H1 at Beacon Hill, 7442 MHz: degraded by at least 25.75 dB
+  interference -69.8 dBm from 1 transmitter, noise -95.5 dBm
+  1 of 2 pairs not judged
+  hop  from        dBm  share    km  tx angle  rx angle
+  NEW  Westmoor  -69.8   100%  28.3       4.4       1.8
+
+Not fully screened:
+  H2 at Oakfield, 7596 MHz: 1 of 1 pair not judged
+
+Unusable antenna models:
+  cracked: its pattern failed again after reloading, and the log says why
+
+Receivers: 2 degraded by more than 1 dB, 4 clear, 1 unknown
+Pairs: 5 judged, 3 not judged
+END
+
+mv idle.csv hops.csv
+mv patterns/mended.pat patterns/dish-0.6m.pat
+printf 'GAIN 31\n0 0\n90 -1\n180 56\n' > patterns/cracked.pat
+printf 'GAIN 31\n0 0\n90 40\n' > patterns/idle.pat
+expect_exit 3
+diff expected out
+grep -qF "cracked.pat, line 3" err || fail "expected the cracked table's line"
