@@ -49,7 +49,7 @@ pub fn assess(regions: Regions, edit antennas: Antennas, limits: Limits) -> List
 
   claim every i in 1..result.size { result[i - 1].after.victim < result[i].after.victim }
   claim every one in result {
-    one.compares_screens(regions, old antennas, limits.allowed_db)
+    one.compares_screens(regions, old antennas, antennas.unusable, limits.allowed_db)
   }
 
   claim every one in result { one.follows_the_rules(limits.allowed_db) }
@@ -72,7 +72,7 @@ pub fn assess(regions: Regions, edit antennas: Antennas, limits: Limits) -> List
     }
 
     invariant every one in assessments {
-      one.compares_screens(regions, old antennas, limits.allowed_db)
+      one.compares_screens(regions, old antennas, antennas.unusable, limits.allowed_db)
     }
 
     if regions.is_proposed(link) or channels.any(channel => channel.overlaps(link.channel)) {
@@ -119,7 +119,7 @@ fn assess_receiver(
   require victim < regions.after.size
 
   claim result.after.victim == victim
-  claim result.compares_screens(regions, old antennas, limits.allowed_db)
+  claim result.compares_screens(regions, old antennas, antennas.unusable, limits.allowed_db)
   claim result.follows_the_rules(limits.allowed_db)
   claim antennas.follows(old antennas)
 
@@ -200,11 +200,12 @@ pub spec fn Assessment.compares_screens(
   self,
   regions: Regions,
   antennas: Antennas,
+  unusable: Map<Text, Text>,
   allowed_db: AllowedDecibels,
 ) -> Bool {
   now = regions.after.get(@after.victim) else return false
-  @after.is_screen_of(regions.after, antennas, allowed_db) and match @before {
-    some(was) => was.is_screen_of(regions.before, antennas, allowed_db)
+  @after.is_screen_of(regions.after, antennas, unusable, allowed_db) and match @before {
+    some(was) => was.is_screen_of(regions.before, antennas, unusable, allowed_db)
       and regions.before.get(was.victim) is some(link)
       and link.hop == now.hop
       and link.to.site == now.to.site
@@ -278,10 +279,11 @@ pub proof fn no_more_interference_is_no_harm(
   was: Finding,
   regions: Regions,
   antennas: Antennas,
+  unusable: Map<Text, Text>,
   allowed_db: AllowedDecibels,
   noise: Power,
 ) {
-  require one.compares_screens(regions, antennas, allowed_db)
+  require one.compares_screens(regions, antennas, unusable, allowed_db)
   require one.follows_the_rules(allowed_db)
   require one.before is some(before) and identical(before, was)
   require identical(regions.before[was.victim].noise(), noise)
@@ -308,9 +310,10 @@ pub proof fn nothing_hides_a_newcomer(
   noise: Power,
   regions: Regions,
   antennas: Antennas,
+  unusable: Map<Text, Text>,
   allowed_db: AllowedDecibels,
 ) {
-  require one.compares_screens(regions, antennas, allowed_db)
+  require one.compares_screens(regions, antennas, unusable, allowed_db)
   require one.follows_the_rules(allowed_db)
   require every link in regions.before { link.hop != newcomer }
   require alone.milliwatts == rise.milliwatts_from(newcomer, one.after.judged, regions.after)

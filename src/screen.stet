@@ -42,43 +42,15 @@ pub data Finding {
 pub data Screening { finding: Finding, pairs: List<Contribution> }
 
 pub fn screen(links: [Link], edit antennas: Antennas, limits: Limits) -> List<Finding> {
-  // Every receiver has a finding, which accounts for each of its interferers.
+  // Every receiver has a finding, in the order of the links.
   claim result.size == links.size
   claim every at, finding in result {
     finding.victim == at
-      and finding.judged_pairs + finding.unjudged_pairs == interferers(links[at], links).size
+      and finding.is_screen_of(links, old antennas, antennas.unusable, limits.allowed_db)
   }
-
-  claim every finding in result {
-    (finding.verdict is :clear)
-      == (finding.unjudged_pairs == 0 and finding.degradation_db <= limits.allowed_db)
-  }
-
-  claim every finding in result {
-    if finding.degradation_db > limits.allowed_db { finding.verdict is :degraded }
-  }
-
-  // The verdict rests on the sum of all the judged pairs' powers.
-  claim every at, finding in result { finding.adds_up(links[at].noise(), limits.allowed_db) }
 
   claim every finding in result {
     are_the_worst(finding.worst, finding.judged, limits.worst_count)
-  }
-
-  // A pair is judged at most once, from its own antennas, and is only left out if one is unusable.
-  claim every at, finding in result {
-    finding.judged_pairs == finding.judged.size
-      and are_judged_once(finding.judged, interferers(links[at], links))
-  }
-
-  claim every at, finding in result {
-    every pair in finding.judged { pair.is_worked_out(links, links[at], old antennas) }
-  }
-
-  claim every at, finding in result {
-    every source in interferers(links[at], links) {
-      is_judged(source, finding.judged) or has_unusable_end(links[source], links[at], antennas)
-    }
   }
 
   var findings = List<Finding>()
@@ -86,7 +58,8 @@ pub fn screen(links: [Link], edit antennas: Antennas, limits: Limits) -> List<Fi
     invariant findings.size == victim
     invariant antennas.follows(old antennas)
     invariant every at, finding in findings {
-      every pair in finding.judged { pair.is_worked_out(links, links[at], old antennas) }
+      finding.victim == at
+        and finding.is_screen_of(links, old antennas, antennas.unusable, limits.allowed_db)
     }
 
     Screening { finding, pairs: judged } =
@@ -107,22 +80,7 @@ pub fn screen_receiver(
 
   claim identical(result.pairs, result.finding.judged)
   claim result.finding.victim == victim
-  claim result.finding.judged_pairs + result.finding.unjudged_pairs
-    == interferers(links[victim], links).size
-  claim (result.finding.verdict is :clear)
-    == (result.finding.unjudged_pairs == 0 and result.finding.degradation_db <= allowed_db)
-  claim result.finding.adds_up(links[victim].noise(), allowed_db)
-  claim result.finding.judged_pairs == result.finding.judged.size
-    and are_judged_once(result.finding.judged, interferers(links[victim], links))
-  claim every pair in result.finding.judged {
-    pair.is_worked_out(links, links[victim], old antennas)
-  }
-
-  claim every source in interferers(links[victim], links) {
-    is_judged(source, result.finding.judged)
-      or has_unusable_end(links[source], links[victim], antennas)
-  }
-
+  claim result.finding.is_screen_of(links, old antennas, antennas.unusable, allowed_db)
   claim antennas.follows(old antennas)
 
   sources = interferers(links[victim], links)
@@ -165,7 +123,7 @@ fn judge_pairs(
   claim result.size <= sources.size
   claim are_judged_once(result, sources)
   claim every source in sources {
-    is_judged(source, result) or has_unusable_end(links[source], victim, antennas)
+    is_judged(source, result) or has_unusable_end(links[source], victim, antennas.unusable)
   }
 
   claim every pair in result { pair.is_worked_out(links, victim, old antennas) }
@@ -233,6 +191,28 @@ fn verdict(degradation_db: F64, allowed_db: AllowedDecibels, unjudged_pairs: Siz
   }
 }
 
+// This is what a finding is, in a plain screen and in a proposal's. Each of the receiver's
+// interferers in `links` is judged once, from the pair's own antennas, unless one of those is
+// unusable. `antennas` is as the screen began, and `unusable` is as it ended.
+pub spec fn Finding.is_screen_of(
+  self,
+  links: [Link],
+  antennas: Antennas,
+  unusable: Map<Text, Text>,
+  allowed_db: AllowedDecibels,
+) -> Bool {
+  link = links.get(@victim) else return false
+  @judged_pairs + @unjudged_pairs == interferers(link, links).size
+    and @judged_pairs == @judged.size
+    and are_judged_once(@judged, interferers(link, links))
+    and (every pair in @judged { pair.is_worked_out(links, link, antennas) })
+    and (every source in interferers(link, links) {
+      is_judged(source, @judged) or has_unusable_end(links[source], link, unusable)
+    })
+    and @adds_up(link.noise(), allowed_db)
+    and (@verdict is :clear) == (@unjudged_pairs == 0 and @degradation_db <= allowed_db)
+}
+
 // Each pair is from one of the sources, and no two are from the same one.
 spec fn are_judged_once(judged: [Contribution], sources: [Size]) -> Bool {
   (every pair in judged { sources.has(pair.source) })
@@ -243,8 +223,8 @@ spec fn is_judged(source: Size, judged: [Contribution]) -> Bool {
   any pair in judged { pair.source == source }
 }
 
-spec fn has_unusable_end(source: Link, victim: Link, antennas: Antennas) -> Bool {
-  antennas.unusable.has(source.from.model) or antennas.unusable.has(victim.to.model)
+spec fn has_unusable_end(source: Link, victim: Link, unusable: Map<Text, Text>) -> Bool {
+  unusable.has(source.from.model) or unusable.has(victim.to.model)
 }
 
 // The power is what reaches the victim from this source, with each of the two antennas' own gain at
@@ -272,27 +252,11 @@ spec fn are_the_worst(worst: [Contribution], judged: [Contribution], count: Int)
     }
 }
 
+// The figures come from the sum of all the judged pairs' powers, and too much means degraded.
 spec fn Finding.adds_up(self, noise: Power, allowed_db: AllowedDecibels) -> Bool {
   @interference.milliwatts == sum_of_milliwatts(@judged.map(pair => pair.power))
     and identical(@degradation_db, threshold_degradation_db(@interference, noise))
     and (@verdict is :degraded) == not (@degradation_db <= allowed_db)
-}
-
-// The finding is of its receiver against all of its interferers in `links`, just as `screen`
-// claims of its own.
-pub spec fn Finding.is_screen_of(
-  self,
-  links: [Link],
-  antennas: Antennas,
-  allowed_db: AllowedDecibels,
-) -> Bool {
-  link = links.get(@victim) else return false
-  @judged_pairs + @unjudged_pairs == interferers(link, links).size
-    and @judged_pairs == @judged.size
-    and are_judged_once(@judged, interferers(link, links))
-    and (every pair in @judged { pair.is_worked_out(links, link, antennas) })
-    and @adds_up(link.noise(), allowed_db)
-    and (@verdict is :clear) == (@unjudged_pairs == 0 and @degradation_db <= allowed_db)
 }
 
 // These are two findings for one receiver, as `screen` gives them, and `more` has one more judged
@@ -326,9 +290,11 @@ pub proof fn a_larger_margin_never_helps(
   more: Finding,
   small: Antennas,
   large: Antennas,
+  unusable: Map<Text, Text>,
   allowed_db: AllowedDecibels,
 ) {
-  require less.is_screen_of(links, small, allowed_db), more.is_screen_of(links, large, allowed_db)
+  require less.is_screen_of(links, small, unusable, allowed_db)
+  require more.is_screen_of(links, large, unusable, allowed_db)
   require less.victim == more.victim, small.margin_db <= large.margin_db
   require less.judged.size == more.judged.size
   require every at, pair in less.judged {
