@@ -7,7 +7,7 @@ import ./power { Power, decibels, math_behaves }
 import ./proposal { Proposal }
 import ./rise { Exposure }
 import ./screen {
-  AllowedDecibels, Contribution, Finding, Limits, Screening, WorstCount, screen_receiver,
+  AllowedDecibels, Contribution, Finding, Limits, Screening, are_the_worst, screen_receiver,
 }
 
 // Each region has its links as a plain screen of it would.
@@ -30,14 +30,27 @@ pub fn Regions.is_proposed(self, link: Link) -> Bool { @proposed_hops.has(link.h
 pub type Impact = unknown | harmed | relieved | unharmed
 
 // Each finding's positions are in its own region. A new receiver has no finding before, and heard
-// nothing. The worst contributors after include the proposal's strongest, even if that's one more
-// than the limit.
+// nothing.
 pub data Assessment {
   impact: Impact,
   before: Finding?,
   after: Finding,
   heard_before: ProofOnly<Exposure>,
   heard_after: ProofOnly<Exposure>,
+
+  // Both are from the pairs after.
+  worst: List<Contribution>,
+  strongest_proposed: Contribution?,
+}
+
+// The proposal's strongest contributor is named even if it isn't among the worst.
+pub fn Assessment.contributors_to_name(self) -> List<Contribution> {
+  var named = copy @worst
+  if @strongest_proposed is some(extra) and @worst.all(pair => pair.source != extra.source) {
+    named.push(extra)
+  }
+
+  named
 }
 
 // Returns an assessment of each receiver that's reached, by hop and then site.
@@ -53,6 +66,9 @@ pub fn assess(regions: Regions, edit antennas: Antennas, limits: Limits) -> List
   }
 
   claim every one in result { one.follows_the_rules(limits.allowed_db) }
+  claim every one in result {
+    are_the_worst(one.worst, one.after.judged, limits.worst_count)
+  }
 
   // A receiver that was clear, and no longer is, never passes.
   claim every one in result {
@@ -121,6 +137,7 @@ fn assess_receiver(
   claim result.after.victim == victim
   claim result.compares_screens(regions, old antennas, antennas.unusable, limits.allowed_db)
   claim result.follows_the_rules(limits.allowed_db)
+  claim are_the_worst(result.worst, result.after.judged, limits.worst_count)
   claim antennas.follows(old antennas)
 
   link = regions.after[victim]
@@ -132,19 +149,18 @@ fn assess_receiver(
     heard_before = Exposure(pairs, regions.before, regions.before[at].noise())
   }
 
-  Screening { finding, pairs } =
+  Screening { finding: after, pairs } =
     screen_receiver(regions.after, victim, edit antennas, limits.allowed_db)
   heard_after = Exposure(pairs, regions.after, link.noise())
-
-  // The proposal's strongest contributor may be the weakest of all, so all are ranked at first.
-  ranked = screen.worst_of(pairs, Int.max_value())
-  after = Finding { ..finding, worst: regions.contributors_to_name(ranked, limits.worst_count) }
+  strongest_proposed = regions.strongest_proposed(pairs)
   Assessment {
     impact: impact_of(before, after, rise.between(heard_before, heard_after), limits.allowed_db),
     before,
     after,
     heard_before: proof_only(heard_before),
     heard_after: proof_only(heard_after),
+    worst: screen.worst_of(pairs, limits.worst_count),
+    strongest_proposed,
   }
 }
 
@@ -170,18 +186,9 @@ fn would_degrade_alone(rise: F64, allowed_db: AllowedDecibels) -> Bool {
   rise > 0.0 and decibels(1.0 + rise) > allowed_db
 }
 
-// `ranked` has all of a receiver's judged pairs after, strongest first.
-fn Regions.contributors_to_name(
-  self,
-  ranked: [Contribution],
-  count: WorstCount,
-) -> List<Contribution> {
-  var named = copy ranked[..min(count, ranked.size)]
-  if ranked.find_where(pair => @is_proposed(@after[pair.source])) is some(at) and at >= count {
-    named.push(ranked[at])
-  }
-
-  named
+// `pairs` are a receiver's judged pairs after. A tie goes to the first, as it does among the worst.
+fn Regions.strongest_proposed(self, pairs: [Contribution]) -> Contribution? {
+  pairs.filter(pair => @is_proposed(@after[pair.source])).max_by(pair => pair.power.milliwatts)
 }
 
 spec fn Regions.reaches(self, receiver: Link) -> Bool {

@@ -128,13 +128,15 @@ test "a change reaches its old channel and its new one, but not those that only 
 fn named_for_victim(proposal_rows: [Text]) -> Text {
   licensed: List<Text> = [victim_row, northern("A", 80), northern("B", 70), northern("C", 60)]
   regions = regions_of(licensed, proposal_rows)
-  regions.of_victim().after.worst.map(pair => regions.after[pair.source].hop).join(" ")
+  regions.of_victim().contributors_to_name().map(pair => regions.after[pair.source].hop).join(" ")
 }
 
 test "the proposal's strongest contributor is named too, if there is one" {
   expect named_for_victim(["add,{northern("P", 75)}", "add,{northern("Q", 50)}"]) == "A P"
   expect named_for_victim(["add,{northern("P", 65)}"]) == "A B P"
   expect named_for_victim(["add,{northern("P", 40)}", "add,{northern("Q", 50)}"]) == "A B Q"
+  expect named_for_victim(["add,{northern("Q", 50)}", "add,{northern("P", 50)}"]) == "A B P"
+  expect named_for_victim(["add,{northern("P", 70)}"]) == "A B P"
   expect named_for_victim(["change,{northern("C", 60)}"]) == "A B C"
   expect named_for_victim([withdrawal("A")]) == "B C"
 }
@@ -194,8 +196,8 @@ fn plain_screen(
 ) -> Map<Text, Finding> {
   links = hops.sorted_links(hops_of(rows))
   var antennas = load(margin_db)
-  findings = screen.screen(links, edit antennas, Limits { allowed_db, worst_count: 2 })
-  Map.of(findings, finding => (name_of(links[finding.victim]), finding))
+  screened = screen.screen(links, edit antennas, Limits { allowed_db, worst_count: 2 })
+  Map.of(screened, one => (name_of(links[one.finding.victim]), one.finding))
 }
 
 fn Finding.figures(self) -> (screen.Verdict, F64, Size, Size) {

@@ -8,7 +8,7 @@ import ./hops { Hop, Link }
 import ./impact { Assessment, Regions }
 import ./proposal { Proposal }
 import ./report
-import ./screen { AllowedDecibels, Finding, Limits, WorstCount }
+import ./screen { AllowedDecibels, Limits, Screened, WorstCount }
 
 // Screens every pair of hops in a region for interference.
 data Options {
@@ -96,57 +96,59 @@ fn load_antennas(folder: cli.File, links: [Link], margin_db: Margin) -> Antennas
   Antennas.load(folder.path(), models.keys(), margin_db)
 }
 
-fn outcome_of(findings: [Finding]) -> Outcome {
-  claim (result is :incomplete) == any finding in findings { finding.unjudged_pairs > 0 }
-  claim (result is :all_clear)
-    == every finding in findings { finding.verdict is :clear and finding.unjudged_pairs == 0 }
-  claim (result is :degraded)
-    == ((every finding in findings { finding.unjudged_pairs == 0 })
-      and any finding in findings { finding.verdict is not :clear })
+fn outcome_of(screened: [Screened]) -> Outcome {
+  claim (result is :incomplete) == any one in screened { one.finding.unjudged_pairs > 0 }
+  claim (result is :all_clear) == every one in screened {
+    one.finding.verdict is :clear and one.finding.unjudged_pairs == 0
+  }
 
-  if findings.any(finding => finding.unjudged_pairs > 0) { return :incomplete }
-  if findings.all(finding => finding.verdict is :clear) { :all_clear } else { :degraded }
+  claim (result is :degraded)
+    == ((every one in screened { one.finding.unjudged_pairs == 0 })
+      and any one in screened { one.finding.verdict is not :clear })
+
+  if screened.any(one => one.finding.unjudged_pairs > 0) { return :incomplete }
+  if screened.all(one => one.finding.verdict is :clear) { :all_clear } else { :degraded }
 }
 
 fn run(options: Options) -> Outcome {
   // The outcome is true of the findings, by the limit that the planner gave.
   claim if succeeds {
-    any screen.screen(_, _, _) returned findings {
+    any screen.screen(_, _, _) returned screened {
       match result {
-        :all_clear => every finding in findings {
-          finding.unjudged_pairs == 0 and finding.degradation_db <= options.allowed
+        :all_clear => every one in screened {
+          one.finding.unjudged_pairs == 0 and one.finding.degradation_db <= options.allowed
         }
-        :degraded => (every finding in findings { finding.unjudged_pairs == 0 })
-          and any finding in findings {
-            finding.verdict is :degraded and not (finding.degradation_db <= options.allowed)
+        :degraded => (every one in screened { one.finding.unjudged_pairs == 0 })
+          and any one in screened {
+            one.finding.verdict is :degraded and not (one.finding.degradation_db <= options.allowed)
           }
-        :incomplete => any finding in findings { finding.unjudged_pairs > 0 }
+        :incomplete => any one in screened { one.finding.unjudged_pairs > 0 }
         :bad_input | :output_lost => false
       }
     }
   }
 
   // All that was read is screened, and the report is of that screen.
-  claim before screen.screen(screened, used_models, limits) {
+  claim before screen.screen(screened_links, used_models, limits) {
     limits.worst_count == options.worst
       and used_models.margin_db == options.margin
-      and any read_links(_) returned links { identical(screened, links) }
+      and any read_links(_) returned links { identical(screened_links, links) }
   }
 
   claim before report.text(reported_links, reported, _, allowed_db, margin_db) {
     allowed_db == options.allowed
       and margin_db == options.margin
-      and any screen.screen(screened, _, _) returned findings {
-        identical(reported_links, screened) and identical(reported, findings)
+      and any screen.screen(screened_links, _, _) returned screened {
+        identical(reported_links, screened_links) and identical(reported, screened)
       }
   }
 
   links = read_links(options.hops)
   var models = load_antennas(options.patterns, links, options.margin)
   limits = Limits { allowed_db: options.allowed, worst_count: options.worst }
-  findings = screen.screen(links, edit models, limits)
-  print(report.text(links, findings, models.unusable, options.allowed, options.margin))
-  outcome_of(findings)
+  screened = screen.screen(links, edit models, limits)
+  print(report.text(links, screened, models.unusable, options.allowed, options.margin))
+  outcome_of(screened)
 }
 
 // A proposal that harms nothing is all clear, even if some receivers stay degraded.

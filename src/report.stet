@@ -5,23 +5,24 @@ import ./antennas { Margin }
 import ./hops { Link }
 import ./impact { Assessment, Impact, Regions }
 import ./proposal { Proposal }
-import ./screen { AllowedDecibels, Contribution, Finding }
+import ./screen { AllowedDecibels, Contribution, Finding, Screened }
 
 pub fn text(
   links: [Link],
-  findings: [Finding],
+  screened: [Screened],
   unusable_models: Map<Text, Text>,
   allowed_db: AllowedDecibels,
   margin_db: Margin,
 ) -> Text {
-  var degraded = findings.filter(finding => finding.verdict is :degraded)
-  degraded.sort_by(finding => -finding.degradation_db)
+  findings = screened.map(one => one.finding)
+  var degraded = screened.filter(one => one.finding.verdict is :degraded)
+  degraded.sort_by(one => -one.finding.degradation_db)
   unknown = findings.filter(finding => finding.verdict is :unknown)
 
   var report = ""
-  for finding in degraded {
+  for Screened { finding, worst } in degraded {
     report.add("{receiver(links[finding.victim])}: degraded by {degradation(finding)}\n")
-    report.add("{interference(links, finding)}\n")
+    report.add("{interference(links, finding, worst)}\n")
   }
 
   report
@@ -55,7 +56,7 @@ pub fn proposal_text(
   var report = ""
   for one in harmed {
     report.add("{receiver(links[one.after.victim])}: harmed, {before_and_after(one)}\n")
-    report.add("{interference(links, one.after)}\n")
+    report.add("{interference(links, one.after, one.contributors_to_name())}\n")
   }
 
   report
@@ -95,8 +96,8 @@ fn degradation(finding: Finding) -> Text {
   "{at_least}{finding.degradation_db.to_fixed(2)} dB"
 }
 
-// The lines below a receiver's title, which end with its worst contributors.
-fn interference(links: [Link], finding: Finding) -> Text {
+// The lines below a receiver's title, which end with the contributors that are named.
+fn interference(links: [Link], finding: Finding, named: [Contribution]) -> Text {
   victim = links[finding.victim]
   var section = "  interference {finding.interference.dbm().to_fixed(1)} dBm"
   section.add(" from {finding.judged_pairs.with_noun("transmitter", "transmitters")},")
@@ -104,7 +105,7 @@ fn interference(links: [Link], finding: Finding) -> Text {
   if finding.unjudged_pairs > 0 { section.add("  {unjudged(finding)}\n") }
 
   var rows: List<List<Text>> = [["hop", "from", "dBm", "share", "km", "tx angle", "rx angle"]]
-  for contribution in finding.worst { rows.push(contributor_row(links, finding, contribution)) }
+  for contribution in named { rows.push(contributor_row(links, finding, contribution)) }
   columns = unicode.format_table(rows, [:left, :left, :right, :right, :right, :right, :right])
   for line in columns.lines() { section.add("  {line}\n") }
   section

@@ -29,45 +29,47 @@ pub data Finding {
   judged_pairs: Size,
   unjudged_pairs: Size,
 
-  // These three cover the judged pairs.
+  // These two cover the judged pairs.
   interference: Power,
   degradation_db: F64,
-  worst: List<Contribution>,
 
   // All of the judged pairs, which would be too many to really keep.
   judged: ProofOnly<List<Contribution>>,
 }
 
-// A finding that names no contributors yet, and the judged pairs to choose them from.
+// A finding with all of its judged pairs, which are only kept until the next receiver is screened.
 pub data Screening { finding: Finding, pairs: List<Contribution> }
 
-pub fn screen(links: [Link], edit antennas: Antennas, limits: Limits) -> List<Finding> {
+// What a plain screen keeps of each receiver: its finding, and its worst contributors.
+pub data Screened { finding: Finding, worst: List<Contribution> }
+
+pub fn screen(links: [Link], edit antennas: Antennas, limits: Limits) -> List<Screened> {
   // Every receiver has a finding, in the order of the links.
   claim result.size == links.size
-  claim every at, finding in result {
-    finding.victim == at
-      and finding.is_screen_of(links, old antennas, antennas.unusable, limits.allowed_db)
+  claim every at, one in result {
+    one.finding.victim == at
+      and one.finding.is_screen_of(links, old antennas, antennas.unusable, limits.allowed_db)
   }
 
-  claim every finding in result {
-    are_the_worst(finding.worst, finding.judged, limits.worst_count)
+  claim every one in result {
+    are_the_worst(one.worst, one.finding.judged, limits.worst_count)
   }
 
-  var findings = List<Finding>()
+  var screened = List<Screened>()
   for victim in 0..links.size {
-    invariant findings.size == victim
+    invariant screened.size == victim
     invariant antennas.follows(old antennas)
-    invariant every at, finding in findings {
-      finding.victim == at
-        and finding.is_screen_of(links, old antennas, antennas.unusable, limits.allowed_db)
+    invariant every at, one in screened {
+      one.finding.victim == at
+        and one.finding.is_screen_of(links, old antennas, antennas.unusable, limits.allowed_db)
     }
 
     Screening { finding, pairs: judged } =
       screen_receiver(links, victim, edit antennas, limits.allowed_db)
-    findings.push(Finding { ..finding, worst: worst_of(judged, limits.worst_count) })
+    screened.push(Screened { finding, worst: worst_of(judged, limits.worst_count) })
   }
 
-  findings
+  screened
 }
 
 pub fn screen_receiver(
@@ -97,7 +99,6 @@ pub fn screen_receiver(
     interference,
     degradation_db,
     judged: proof_only(judged),
-    worst: [],
   }
 
   Screening { finding, pairs: judged }
@@ -242,7 +243,7 @@ spec fn Contribution.is_worked_out(self, links: [Link], victim: Link, antennas: 
 }
 
 // They're judged pairs, strongest first, and no pair that's left out is stronger than one of them.
-spec fn are_the_worst(worst: [Contribution], judged: [Contribution], count: Int) -> Bool {
+pub spec fn are_the_worst(worst: [Contribution], judged: [Contribution], count: Int) -> Bool {
   worst.size == min(count, judged.size)
     and (every named in worst { worst.count_of(named) <= judged.count_of(named) })
     and (every i in 1..worst.size { worst[i - 1].power.milliwatts >= worst[i].power.milliwatts })

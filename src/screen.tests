@@ -14,10 +14,14 @@ fn northern_row(id: Str, degrees: F64, model: Str, power_dbm: Int) -> Text {
   "{id},28,4,Near,{degrees},0,50,{model},7000,{power_dbm},Far,{degrees + 0.001},0,50,horn,,"
 }
 
-fn victim_finding(others: [Text], allowed_db: AllowedDecibels = 1.0) -> Finding {
+fn screen_victim(others: [Text], allowed_db: AllowedDecibels = 1.0) -> Screened {
   links = links_of([victim_row, others.join("\n")])
   var antennas = Antennas.load("patterns", ["dish", "horn", "missing"])
   screen(links, edit antennas, Limits { allowed_db, worst_count: 2 })[0]
+}
+
+fn victim_finding(others: [Text], allowed_db: AllowedDecibels = 1.0) -> Finding {
+  screen_victim(others, allowed_db).finding
 }
 
 test "a hop on its own is clear" {
@@ -41,12 +45,12 @@ test "exactly the allowed degradation is clear" {
 }
 
 test "the worst contributors come first, and the rest still count" {
-  finding = victim_finding([
+  Screened { finding, worst } = screen_victim([
     northern_row("Weak", 0.1, "horn", 50),
     northern_row("Strong", 0.1, "horn", 60),
     northern_row("Middling", 0.1, "horn", 55),
   ])
-  expect finding.worst.map(contribution => contribution.source) == [2, 3]
+  expect worst.map(contribution => contribution.source) == [2, 3]
   expect finding.judged_pairs == 3 and finding.interference.dbm().is_near(-98.71, 0.02)
 }
 
@@ -64,7 +68,7 @@ test "a transmitter in the receiver's own place is the worst case" {
 
 // Each receiver makes two calls. This has the first `good_calls` answer 50 dB, the next `bad_calls`
 // fail, and the `later_calls` answer 50 dB again.
-fn screen_with_failures(good_calls: Int, bad_calls: Int, later_calls: Int) -> List<Finding> {
+fn screen_with_failures(good_calls: Int, bad_calls: Int, later_calls: Int) -> List<Screened> {
   links = links_of([victim_row, northern_row("A", 0.1, "dish", 20)])
   var antennas = Antennas.load("patterns", ["dish", "horn"])
   sim.allow_panics(bad_calls)
@@ -75,22 +79,24 @@ fn screen_with_failures(good_calls: Int, bad_calls: Int, later_calls: Int) -> Li
 }
 
 // A Finding has no `==`, because of its proof-only field. This is all the rest.
-fn Finding.contents(
+fn Screened.contents(
   self,
 ) -> (Size, Verdict, Size, Size, Power, F64, List<(Size, InterferencePath, Power)>) {
   worst = @worst.map(pair => (pair.source, pair.path, pair.power))
-  (@victim, @verdict, @judged_pairs, @unjudged_pairs, @interference, @degradation_db, worst)
+  Finding { victim, verdict, judged_pairs, unjudged_pairs, interference, degradation_db, .. } =
+    @finding
+  (victim, verdict, judged_pairs, unjudged_pairs, interference, degradation_db, worst)
 }
 
 test "one failure, in any call, changes no finding" {
   good_calls = each(0..4)
-  expect screen_with_failures(4, 0, 0).map(finding => finding.contents())
-    == screen_with_failures(good_calls, 1, 4 - good_calls).map(finding => finding.contents())
+  expect screen_with_failures(4, 0, 0).map(one => one.contents())
+    == screen_with_failures(good_calls, 1, 4 - good_calls).map(one => one.contents())
 }
 
 test "pairs that were judged before their model was set aside are kept" {
   undisturbed = screen_with_failures(4, 0, 0)
-  findings = screen_with_failures(2, 2, 0)
-  expect findings[0].contents() == undisturbed[0].contents() and findings[0].judged_pairs == 1
-  expect findings[1].verdict is :unknown
+  screened = screen_with_failures(2, 2, 0)
+  expect screened[0].contents() == undisturbed[0].contents()
+  expect screened[0].finding.judged_pairs == 1 and screened[1].finding.verdict is :unknown
 }
