@@ -29,14 +29,19 @@ pub fn Regions.is_proposed(self, link: Link) -> Bool { @proposed_hops.has(link.h
 
 pub type Impact = unknown | harmed | relieved | unharmed
 
-// Each finding's positions are in its own region. A new receiver has no finding before, and heard
-// nothing.
-pub data Assessment {
-  impact: Impact,
-  before: Finding?,
-  after: Finding,
+// What a receiver was before the proposal, and how far its I/N has risen since.
+pub data History {
+  before: Finding,
+  rise: F64,
   heard_before: ProofOnly<Exposure>,
   heard_after: ProofOnly<Exposure>,
+}
+
+// Each finding's positions are in its own region. A new receiver has no history.
+pub data Assessment {
+  impact: Impact,
+  history: History?,
+  after: Finding,
 
   // Both are from the pairs after.
   worst: List<Contribution>,
@@ -72,7 +77,9 @@ pub fn assess(regions: Regions, edit antennas: Antennas, limits: Limits) -> List
 
   // A receiver that was clear, and no longer is, never passes.
   claim every one in result {
-    if one.before is some(was) and was.verdict is :clear and one.after.verdict is not :clear {
+    if one.history is some(history)
+        and history.before.verdict is :clear
+        and one.after.verdict is not :clear {
       one.impact is :harmed | :unknown
     }
   }
@@ -141,25 +148,17 @@ fn assess_receiver(
   claim antennas.follows(old antennas)
 
   link = regions.after[victim]
-  var before: Finding? = none, heard_before = Exposure([], regions.before, link.noise())
-  if regions.before.find_where(was => is_same_receiver(was, link)) is some(at) {
-    Screening { finding, pairs } =
-      screen_receiver(regions.before, at, edit antennas, limits.allowed_db)
-    before = finding
-    heard_before = Exposure(pairs, regions.before, regions.before[at].noise())
-  }
-
-  Screening { finding: after, pairs } =
-    screen_receiver(regions.after, victim, edit antennas, limits.allowed_db)
-  heard_after = Exposure(pairs, regions.after, link.noise())
-  strongest_proposed = regions.strongest_proposed(pairs)
+  before = regions.before
+    .find_where(was => is_same_receiver(was, link))
+    .map(at => screen_receiver(regions.before, at, edit antennas, limits.allowed_db))
+  after = screen_receiver(regions.after, victim, edit antennas, limits.allowed_db)
+  history = before.map(was => regions.history(was, after))
+  strongest_proposed = regions.strongest_proposed(after.pairs)
   Assessment {
-    impact: impact_of(before, after, rise.between(heard_before, heard_after), limits.allowed_db),
-    before,
-    after,
-    heard_before: proof_only(heard_before),
-    heard_after: proof_only(heard_after),
-    worst: screen.worst_of(pairs, limits.worst_count),
+    impact: impact_of(history, after.finding, limits.allowed_db),
+    history,
+    after: after.finding,
+    worst: screen.worst_of(after.pairs, limits.worst_count),
     strongest_proposed,
   }
 }
@@ -168,13 +167,24 @@ fn is_same_receiver(one: Link, other: Link) -> Bool {
   one.hop == other.hop and one.to.site == other.to.site
 }
 
-fn impact_of(before: Finding?, after: Finding, rise: F64, allowed_db: AllowedDecibels) -> Impact {
+fn Regions.history(self, before: Screening, after: Screening) -> History {
+  heard_before = Exposure(before.pairs, @before, @before[before.finding.victim].noise())
+  heard_after = Exposure(after.pairs, @after, @after[after.finding.victim].noise())
+  History {
+    before: before.finding,
+    rise: rise.between(heard_before, heard_after),
+    heard_before: proof_only(heard_before),
+    heard_after: proof_only(heard_after),
+  }
+}
+
+fn impact_of(history: History?, after: Finding, allowed_db: AllowedDecibels) -> Impact {
   is_degraded = after.verdict is :degraded
   if after.unjudged_pairs > 0 { return :unknown }
-  was = before else return if is_degraded { :harmed } else { :unharmed }
-  if was.unjudged_pairs > 0 { return :unknown }
+  History { before, rise, .. } = history else return if is_degraded { :harmed } else { :unharmed }
+  if before.unjudged_pairs > 0 { return :unknown }
 
-  match (was.verdict is :degraded, is_degraded) {
+  match (before.verdict is :degraded, is_degraded) {
     (false, true) => :harmed
     (true, true) if would_degrade_alone(rise, allowed_db) => :harmed
     (true, false) => :relieved
@@ -211,25 +221,26 @@ pub spec fn Assessment.compares_screens(
   allowed_db: AllowedDecibels,
 ) -> Bool {
   now = regions.after.get(@after.victim) else return false
-  @after.is_screen_of(regions.after, antennas, unusable, allowed_db) and match @before {
-    some(was) => was.is_screen_of(regions.before, antennas, unusable, allowed_db)
-      and regions.before.get(was.victim) is some(link)
+  @after.is_screen_of(regions.after, antennas, unusable, allowed_db) and match @history {
+    some(history) => history.before.is_screen_of(regions.before, antennas, unusable, allowed_db)
+      and regions.before.get(history.before.victim) is some(link)
       and link.hop == now.hop
       and link.to.site == now.to.site
-      and @heard_before.is_of(was.judged, regions.before, link.noise())
-      and @heard_after.is_of(@after.judged, regions.after, now.noise())
+      and history.heard_before.is_of(history.before.judged, regions.before, link.noise())
+      and history.heard_after.is_of(@after.judged, regions.after, now.noise())
+      and history.rise == rise.sum_of_rises(
+        history.heard_after.by_hop.keys(),
+        history.heard_before,
+        history.heard_after,
+      )
     none => every link in regions.before { link.hop != now.hop or link.to.site != now.to.site }
   }
-}
-
-spec fn Assessment.rise(self) -> F64 {
-  rise.sum_of_rises(@heard_after.by_hop.keys(), @heard_before, @heard_after)
 }
 
 // The verdict is the first that fits.
 spec fn Assessment.follows_the_rules(self, allowed_db: AllowedDecibels) -> Bool {
   is_clear = @after.degradation_db <= allowed_db
-  was = @before else {
+  History { before: was, rise, .. } = @history else {
     if @after.unjudged_pairs > 0 { return @impact is :unknown }
     return if is_clear { @impact is :unharmed } else { @impact is :harmed }
   }
@@ -238,7 +249,7 @@ spec fn Assessment.follows_the_rules(self, allowed_db: AllowedDecibels) -> Bool 
   if was.unjudged_pairs > 0 or @after.unjudged_pairs > 0 {
     @impact is :unknown
   } else if not is_clear
-      and (was_clear or (@rise() > 0.0 and 10.0 * (1.0 + @rise()).log10() > allowed_db)) {
+      and (was_clear or (rise > 0.0 and 10.0 * (1.0 + rise).log10() > allowed_db)) {
     @impact is :harmed
   } else if is_clear and not was_clear {
     @impact is :relieved
@@ -283,7 +294,7 @@ pub proof fn a_receiver_out_of_reach_is_untouched(regions: Regions, receiver: Li
 // hop.
 pub proof fn no_more_interference_is_no_harm(
   one: Assessment,
-  was: Finding,
+  history: History,
   regions: Regions,
   antennas: Antennas,
   unusable: Map<Text, Text>,
@@ -292,20 +303,24 @@ pub proof fn no_more_interference_is_no_harm(
 ) {
   require one.compares_screens(regions, antennas, unusable, allowed_db)
   require one.follows_the_rules(allowed_db)
-  require one.before is some(before) and identical(before, was)
-  require identical(regions.before[was.victim].noise(), noise)
+  require one.history is some(its) and identical(its, history)
+  require identical(regions.before[history.before.victim].noise(), noise)
   require identical(regions.after[one.after.victim].noise(), noise)
-  require one.after.interference.milliwatts <= was.interference.milliwatts
+  require one.after.interference.milliwatts <= history.before.interference.milliwatts
   require every hop: Text {
-    one.heard_after.heard_from(hop) <= one.heard_before.heard_from(hop)
+    history.heard_after.heard_from(hop) <= history.heard_before.heard_from(hop)
   }
 
-  require math_behaves(one.after.interference, was.interference, noise)
+  require math_behaves(one.after.interference, history.before.interference, noise)
 
   claim one.impact is not :harmed
 
-  power.more_never_degrades_less(one.after.interference, was.interference, noise)
-  rise.no_stronger_hop_is_no_rise(one.heard_after.by_hop.keys(), one.heard_before, one.heard_after)
+  power.more_never_degrades_less(one.after.interference, history.before.interference, noise)
+  rise.no_stronger_hop_is_no_rise(
+    history.heard_after.by_hop.keys(),
+    history.heard_before,
+    history.heard_after,
+  )
 }
 
 // `alone` is all that the receiver hears from a hop that wasn't there before. If that would degrade
@@ -327,9 +342,9 @@ pub proof fn nothing_hides_a_newcomer(
   require identical(regions.after[one.after.victim].noise(), noise)
   require power.threshold_degradation_db(alone, noise) > allowed_db
   require math_behaves(alone, one.after.interference, noise)
-  require if one.before is not none {
-    0.0 < one.heard_before.noise.milliwatts < F64.infinity()
-      and power.log_behaves(power.noise_rise(alone, noise), 1.0 + one.rise())
+  require if one.history is some(history) {
+    0.0 < history.heard_before.noise.milliwatts < F64.infinity()
+      and power.log_behaves(power.noise_rise(alone, noise), 1.0 + history.rise)
   }
 
   claim one.impact is :harmed | :unknown
@@ -339,10 +354,10 @@ pub proof fn nothing_hides_a_newcomer(
   power.more_never_degrades_less(alone, one.after.interference, noise)
 
   // If it was there before, the rise is too much as well.
-  if one.before is some(was) {
-    rise.a_hop_that_is_not_there_is_not_heard(newcomer, was.judged, regions.before)
+  if one.history is some(history) {
+    rise.a_hop_that_is_not_there_is_not_heard(newcomer, history.before.judged, regions.before)
     power.only_interference_degrades(alone.milliwatts / noise.milliwatts)
-    rise.a_newcomer_counts_in_full(newcomer, one.heard_before, one.heard_after)
-    power.a_higher_ratio_never_degrades_less(alone.milliwatts / noise.milliwatts, one.rise())
+    rise.a_newcomer_counts_in_full(newcomer, history.heard_before, history.heard_after)
+    power.a_higher_ratio_never_degrades_less(alone.milliwatts / noise.milliwatts, history.rise)
   }
 }

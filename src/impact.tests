@@ -82,10 +82,11 @@ test "a hop's two ends count together" {
 }
 
 test "a rise of exactly what's allowed does no harm" {
-  Assessment { before, after, .. } =
+  Assessment { history, after, .. } =
     regions_of([victim_row, northern("A", 80)], ["add,{northern("B", 60)}"]).of_victim(10.0)
-  expect impact_of(before, after, rise: 9.0, allowed_db: 10.0) is :unharmed
-  expect impact_of(before, after, rise: 9.000001, allowed_db: 10.0) is :harmed
+  known = history else panic("V was there before")
+  expect impact_of(History { ..known, rise: 9.0 }, after, allowed_db: 10.0) is :unharmed
+  expect impact_of(History { ..known, rise: 9.000001 }, after, allowed_db: 10.0) is :harmed
 }
 
 test "a quieter receiver has a higher I/N from the same interference" {
@@ -113,7 +114,7 @@ test "a receiver is new if its site is renamed, or didn't receive before" {
     "V,28,4,Hub,0,-0.1,50,dish,7000,20,West,0,0,50,dish,,",
   )
   assessment = regions_of([victim_row, northern("A", 80)], ["change,{row}"]).of_victim()
-  expect assessment.before is none and assessment.impact is :harmed
+  expect assessment.history is none and assessment.impact is :harmed
 }
 
 test "a change reaches its old channel and its new one, but not those that only touch them" {
@@ -235,7 +236,7 @@ test "a proposal's figures are two plain screens', and no receiver that they'd f
       continue
     }
 
-    expect one.after.figures() == now.figures() and one.before?.figures() == was?.figures()
+    expect one.after.figures() == now.figures() and one.history?.before.figures() == was?.figures()
     if was?.verdict == :clear and now.verdict is not :clear {
       expect one.impact is :harmed | :unknown
     }

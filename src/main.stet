@@ -167,7 +167,7 @@ fn judge_proposal(options: Options, file: cli.File) -> Outcome {
   claim if succeeds and result is :all_clear {
     any impact.assess(_, _, _) returned assessments {
       every one in assessments {
-        one.after.unjudged_pairs == 0 and match one.before {
+        one.after.unjudged_pairs == 0 and match one.history?.before {
           some(was) => was.unjudged_pairs == 0
             and if was.degradation_db <= options.allowed {
               one.after.degradation_db <= options.allowed

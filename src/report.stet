@@ -87,7 +87,7 @@ fn assessment_list(title: Str, links: [Link], assessments: [Assessment]) -> Text
 }
 
 fn before_and_after(assessment: Assessment) -> Text {
-  before = if assessment.before is some(was) { "{degradation(was)} before" } else { "new" }
+  before = if assessment.history?.before is some(was) { "{degradation(was)} before" } else { "new" }
   "{before}, {degradation(assessment.after)} after"
 }
 
@@ -156,7 +156,7 @@ fn proposal_summary(
   )
   "Proposal: {added} added, {changed} changed, {withdrawn} withdrawn, with {allowed_db} dB allowed\n"
     + "Receivers reached: {verdicts.join(", ")}\n"
-    + "Pairs before: {pair_counts(assessments.filter_map(one => one.before))}\n"
+    + "Pairs before: {pair_counts(assessments.filter_map(one => one.history?.before))}\n"
     + "Pairs after: {pair_counts(assessments.map(one => one.after))}\n"
 }
 
