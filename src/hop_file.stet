@@ -5,6 +5,7 @@ import ./channels { Bandwidth, Frequency }
 import ./geometry { Height, Latitude, Longitude, Position }
 import ./hops { Dbm, End, Hop, Name, NoiseFigure, Station, Transmitter }
 import ./proposal { Proposal }
+import ./sheet { Header, Sheet, trimmed }
 
 // If a hop's ends were much closer than this, rounding would decide where its antennas point.
 const same_place_m = 0.001
@@ -41,7 +42,6 @@ ProposalColumns is csv.Csv
 ActionRow is csv.Csv
 
 pub table Problem    | message: Str {
-  line_break         | "a cell has a line break, and a stray quote may be the cause"
   repeated_id        | "an earlier hop has the same name"
   same_site          | "both ends have the same site name"
   same_position      | "both ends are in the same place"
@@ -72,62 +72,39 @@ pub fn parse(text: Str) -> List<Hop> {
   // The screen tells a hop's own transmitters by its name, so a namesake's would be passed over.
   claim if succeeds { have_distinct_names(result) }
 
-  if has_action_column(text) { fail WrongFile.looks_like_a_proposal }
-  options = csv.RecordOptions { trim_cells: true }
-  tidy = without_clutter(text, csv.column_names<Row>())
-  var reader = csv.named_reader(tidy, ','), ids = Set<Text>(), all = List<Hop>()
-  while reader.next() {
+  header = Header.read(text)
+  if header.has_column("action") { fail WrongFile.looks_like_a_proposal }
+  file = Sheet.read<Row>(header)
+  var rows = file.rows(), ids = Set<Text>(), all = List<Hop>()
+  while rows.next() {
     invariant every hop in all { ids.has(hop.id) }
     invariant have_distinct_names(all)
 
-    row = reader.decode<Row>(options)
-    if ids.has(row.hop) { fail InvalidRow { line: reader.line, problem: :repeated_id } }
-    ids.add(row.hop)
-    all.push(row.to_hop_on(reader.line))
+    row = rows.decode<Row>(trimmed)
+    add_new_id(edit ids, row.hop, rows.line)
+    all.push(row.to_hop_on(rows.line))
   }
 
-  if all.is_empty() {
-    // Only decoding checks the header, and a wrong one says more about what the file is.
-    _ = csv.decode<Row>(tidy, ',', options)
-    fail WrongFile.no_hops
-  }
-
+  if all.is_empty() { fail WrongFile.no_hops }
   all
 }
 
-// This looks no further than the header, and leaves a fault in that for `without_clutter` to
-// report.
-fn has_action_column(text: Str) -> Bool {
-  var reader = csv.reader(text, ',')
-  while reader.next() catch _ { false } {
-    if is_blank_row(reader.row) { continue }
-    return reader.row.any(name => name.trim() == "action")
-  }
-
-  false
-}
-
-fn is_blank_row(row: [Text]) -> Bool { row.all(cell => cell.is_blank()) }
-
 // A proposal is a hops file with one more column, and each name in it has to suit its action.
 pub fn parse_proposal(text: Str, licensed: [Hop]) -> Proposal {
-  options = csv.RecordOptions { trim_cells: true }
-  tidy = without_clutter(text, csv.column_names<ProposalColumns>())
+  file = Sheet.read<ProposalColumns>(Header.read(text))
 
-  // A withdrawal isn't decoded as a Row, so the header has to be checked by itself.
-  (through_header, _) = tidy.cut_text("\r\n")
-  _ = csv.decode<ProposalColumns>(through_header, ',', options)
+  // A withdrawal isn't decoded as a Row, so it wouldn't show that a column is missing.
+  file.check_columns<ProposalColumns>()
 
   licensed_ids = Set.of(licensed.map(hop => hop.id))
-  var reader = csv.named_reader(tidy, ','), ids = Set<Text>(), proposed = Proposal {}
-  while reader.next() {
-    line = reader.line
-    ActionRow { action, hop } = reader.decode<ActionRow>(options)
-    if ids.has(hop) { fail InvalidRow { line, problem: :repeated_id } }
-    ids.add(hop)
+  var rows = file.rows(), ids = Set<Text>(), proposed = Proposal {}
+  while rows.next() {
+    line = rows.line
+    ActionRow { action, hop } = rows.decode<ActionRow>(trimmed)
+    add_new_id(edit ids, hop, line)
     match (action, licensed_ids.has(hop)) {
-      (:add, false) => proposed.added.push(reader.decode<Row>(options).to_hop_on(line))
-      (:change, true) => proposed.changed.push(reader.decode<Row>(options).to_hop_on(line))
+      (:add, false) => proposed.added.push(rows.decode<Row>(trimmed).to_hop_on(line))
+      (:change, true) => proposed.changed.push(rows.decode<Row>(trimmed).to_hop_on(line))
       (:withdraw, true) => proposed.withdrawn.push(hop)
       (:add, true) => fail InvalidRow { line, problem: :already_licensed }
       (:change | :withdraw, false) => fail InvalidRow { line, problem: :not_licensed }
@@ -138,45 +115,10 @@ pub fn parse_proposal(text: Str, licensed: [Hop]) -> Proposal {
   proposed
 }
 
-// Rewrites the file without the harmless things that a named reader refuses: blank rows, and other
-// columns' repeated names. Each row stays on its line, for the messages, and only rows end in CR
-// LF.
-//
-// Fails if any cell has a line break, since two stray quotes make one cell of the hops between
-// them.
-fn without_clutter(text: Str, needed_columns: [Text]) -> Text {
-  var reader = csv.reader(text, ','), writer = csv.Writer.for_programs(',')
-  var tidy = "", line = 1
-  while reader.next() {
-    // A row's first such cell always begins on the row's first line.
-    if reader.row.any(cell => cell.has('\n') or cell.has('\r')) {
-      fail InvalidRow { line: reader.line, problem: :line_break }
-    }
-
-    if is_blank_row(reader.row) { continue }
-    if tidy.is_empty() {
-      writer.write_row(without_unused_repeats(reader.row, needed_columns))
-    } else {
-      writer.write_row(reader.row)
-    }
-
-    tidy.add("\n".repeat(reader.line - line) + writer.take_text())
-    line = reader.line + 1
-  }
-
-  tidy
-}
-
-// A repeat becomes a column with no name, unless it's a needed one, which has to be refused.
-fn without_unused_repeats(header: [Text], needed: [Text]) -> List<Text> {
-  var seen = Set<Text>(), names = List<Text>()
-  for name in header {
-    is_unused_repeat = seen.has(name.trim()) and not needed.has(name.trim())
-    names.push(if is_unused_repeat { "" } else { name })
-    seen.add(name.trim())
-  }
-
-  names
+// Neither file may name a hop twice.
+fn add_new_id(edit ids: Set<Text>, id: Name, line: Int) {
+  if ids.has(id) { fail InvalidRow { line, problem: :repeated_id } }
+  ids.add(id)
 }
 
 spec fn have_distinct_names(all: [Hop]) -> Bool {
