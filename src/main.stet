@@ -29,15 +29,21 @@ Options is cli.Cli {
   proposal as "--proposal FILE"
 }
 
-table Outcome | exit_code: u8 {
-  all_clear   | 0
-  degraded    | 1
+// What a run that reached its report found. It's unacceptable if a plain screen has a degraded
+// receiver, or a proposal has a harmed one.
+table Outcome  | exit_code: u8 {
+  acceptable   | 0
+  unacceptable | 1
+  incomplete   | 3
+}
+
+// Why a run has no outcome.
+table Trouble | exit_code: u8 {
   bad_input   | 2
-  incomplete  | 3
   output_lost | 4
 }
 
-type Failure { outcome: Outcome, message: Text }
+type Failure { trouble: Trouble, message: Text }
 
 fn read_options() -> Options {
   options = cli.read<Options>("hop-screen")
@@ -80,16 +86,16 @@ fn read_proposal(file: cli.File, licensed: [Hop]) -> Proposal {
 }
 
 fn read_text(file: cli.File) -> Text {
-  io.read_text(file.path()) catch e { fail Failure { outcome: :bad_input, message: "{e}" } }
+  io.read_text(file.path()) catch e { fail Failure { trouble: :bad_input, message: "{e}" } }
 }
 
 fn refusal_of(file: cli.File, reason: Str) -> Failure {
-  Failure { outcome: :bad_input, message: "{file.text()}: {reason}" }
+  Failure { trouble: :bad_input, message: "{file.text()}: {reason}" }
 }
 
 fn load_antennas(folder: cli.File, links: [Link], margin_db: Margin) -> Antennas {
   // The wrong folder is a mistake in the command, and not a region where every model is unusable.
-  _ = io.list_names(folder.path()) catch e { fail Failure { outcome: :bad_input, message: "{e}" } }
+  _ = io.list_names(folder.path()) catch e { fail Failure { trouble: :bad_input, message: "{e}" } }
 
   var models = Set<Text>()
   for link in links { models.extend([link.from.model, link.to.model]) }
@@ -98,16 +104,16 @@ fn load_antennas(folder: cli.File, links: [Link], margin_db: Margin) -> Antennas
 
 fn outcome_of(screened: [Screened]) -> Outcome {
   claim (result is :incomplete) == any one in screened { one.finding.unjudged_pairs > 0 }
-  claim (result is :all_clear) == every one in screened {
+  claim (result is :acceptable) == every one in screened {
     one.finding.verdict is :clear and one.finding.unjudged_pairs == 0
   }
 
-  claim (result is :degraded)
+  claim (result is :unacceptable)
     == ((every one in screened { one.finding.unjudged_pairs == 0 })
       and any one in screened { one.finding.verdict is not :clear })
 
   if screened.any(one => one.finding.unjudged_pairs > 0) { return :incomplete }
-  if screened.all(one => one.finding.verdict is :clear) { :all_clear } else { :degraded }
+  if screened.all(one => one.finding.verdict is :clear) { :acceptable } else { :unacceptable }
 }
 
 fn run(options: Options) -> Outcome {
@@ -115,15 +121,14 @@ fn run(options: Options) -> Outcome {
   claim if succeeds {
     any screen.screen(_, _, _) returned screened {
       match result {
-        :all_clear => every one in screened {
+        :acceptable => every one in screened {
           one.finding.unjudged_pairs == 0 and one.finding.degradation_db <= options.allowed
         }
-        :degraded => (every one in screened { one.finding.unjudged_pairs == 0 })
+        :unacceptable => (every one in screened { one.finding.unjudged_pairs == 0 })
           and any one in screened {
             one.finding.verdict is :degraded and not (one.finding.degradation_db <= options.allowed)
           }
         :incomplete => any one in screened { one.finding.unjudged_pairs > 0 }
-        :bad_input | :output_lost => false
       }
     }
   }
@@ -151,20 +156,19 @@ fn run(options: Options) -> Outcome {
   outcome_of(screened)
 }
 
-// A proposal that harms nothing is all clear, even if some receivers stay degraded.
+// A proposal that harms nothing is acceptable, even if some receivers stay degraded.
 fn proposal_outcome(assessments: [Assessment]) -> Outcome {
   claim (result is :incomplete) == any one in assessments { one.impact is :unknown }
-  claim (result is :all_clear) == every one in assessments { one.impact is :relieved | :unharmed }
-  claim result is :incomplete | :all_clear | :degraded
+  claim (result is :acceptable) == every one in assessments { one.impact is :relieved | :unharmed }
 
   if assessments.any(one => one.impact is :unknown) { return :incomplete }
-  if assessments.any(one => one.impact is :harmed) { :degraded } else { :all_clear }
+  if assessments.any(one => one.impact is :harmed) { :unacceptable } else { :acceptable }
 }
 
 fn judge_proposal(options: Options, file: cli.File) -> Outcome {
   // A proposal only passes if every pair was judged, and each receiver that's new or was clear is
   // within the limit that the planner gave.
-  claim if succeeds and result is :all_clear {
+  claim if succeeds and result is :acceptable {
     any impact.assess(_, _, _) returned assessments {
       every one in assessments {
         one.after.unjudged_pairs == 0 and match one.history?.before {
@@ -218,7 +222,7 @@ fn judge_proposal(options: Options, file: cli.File) -> Outcome {
 
 fn print(text: Str) {
   io.write_stdout(text) catch e {
-    fail Failure { outcome: :output_lost, message: "the report is incomplete: {e}" }
+    fail Failure { trouble: :output_lost, message: "the report is incomplete: {e}" }
   }
 }
 
@@ -228,7 +232,7 @@ fn main() -> u8 {
     if options.proposal is some(file) { judge_proposal(options, file) } else { run(options) }
   } catch failure {
     return io.report(
-      failure.outcome.exit_code,
+      failure.trouble.exit_code,
       "hop-screen: {system.unquoted_line(failure.message)}",
     )
   }
