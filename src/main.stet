@@ -45,6 +45,9 @@ table Trouble | exit_code: u8 {
 
 type Failure { trouble: Trouble, message: Text }
 
+// The two kinds of run, each with what it read from its files.
+type Job = plain(List<Link>) | proposal(Proposal, Regions)
+
 fn read_options() -> Options {
   options = cli.read<Options>("hop-screen")
 
@@ -57,6 +60,27 @@ fn read_options() -> Options {
   }
 
   options
+}
+
+fn read_job(options: Options) -> Job {
+  // The job is the kind that was asked for, and has what its files gave.
+  claim if succeeds {
+    match result {
+      :plain(links) => options.proposal is none
+        and any read_links(_) returned all { identical(links, all) }
+      :proposal(_, regions) => options.proposal is not none and any read_hops(_) returned licensed {
+        any read_proposal(_, _) returned proposed {
+          identical(regions, Regions(licensed, proposed))
+        }
+      }
+    }
+  }
+
+  file = options.proposal else return :plain(read_links(options.hops))
+  licensed = read_hops(options.hops)
+  proposed = read_proposal(file, licensed)
+  regions = Regions(licensed, proposed)
+  :proposal(proposed, regions)
 }
 
 fn read_links(file: cli.File) -> List<Link> {
@@ -93,16 +117,59 @@ fn refusal_of(file: cli.File, reason: Str) -> Failure {
   Failure { trouble: :bad_input, message: "{file.text()}: {reason}" }
 }
 
-fn load_antennas(folder: cli.File, links: [Link], margin_db: Margin) -> Antennas {
+// The licensed hops' models come first, and then a proposal's.
+fn Job.models(self) -> List<Text> {
+  regions: List<[Link]> = match self {
+    :plain(links) => [links]
+    :proposal(_, both) => [both.before, both.after]
+  }
+
+  var models = Set<Text>()
+  for links in regions {
+    for link in links { models.extend([link.from.model, link.to.model]) }
+  }
+
+  models.keys()
+}
+
+fn load_antennas(folder: cli.File, models: [Text], margin_db: Margin) -> Antennas {
   // The wrong folder is a mistake in the command, and not a region where every model is unusable.
   _ = io.list_names(folder.path()) catch e { fail Failure { trouble: :bad_input, message: "{e}" } }
 
-  var models = Set<Text>()
-  for link in links { models.extend([link.from.model, link.to.model]) }
-  Antennas.load(folder.path(), models.keys(), margin_db)
+  Antennas.load(folder.path(), models, margin_db)
 }
 
-fn outcome_of(screened: [Screened]) -> Outcome {
+fn run(options: Options) -> Outcome {
+  // Either kind of run gets all that was read, with the planner's limits and margin.
+  claim before run_plain(links, antennas, limits) {
+    options.are_followed_by(antennas, limits)
+      and any read_job(_) returned :plain(all) { identical(links, all) }
+  }
+
+  claim before run_proposal(_, regions, antennas, limits) {
+    options.are_followed_by(antennas, limits)
+      and any read_job(_) returned :proposal(_, both) { identical(regions, both) }
+  }
+
+  claim if succeeds {
+    (any run_plain(_, _, _) returned outcome { result == outcome })
+      or any run_proposal(_, _, _, _) returned outcome { result == outcome }
+  }
+
+  job = read_job(options)
+  var antennas = load_antennas(options.patterns, job.models(), options.margin)
+  limits = Limits { allowed_db: options.allowed, worst_count: options.worst }
+  match job {
+    :plain(links) => run_plain(links, edit antennas, limits)
+    :proposal(proposed, regions) => run_proposal(proposed, regions, edit antennas, limits)
+  }
+}
+
+spec fn Options.are_followed_by(self, antennas: Antennas, limits: Limits) -> Bool {
+  antennas.margin_db == @margin and limits.allowed_db == @allowed and limits.worst_count == @worst
+}
+
+fn plain_outcome(screened: [Screened]) -> Outcome {
   claim (result is :incomplete) == any one in screened { one.finding.unjudged_pairs > 0 }
   claim (result is :acceptable) == every one in screened {
     one.finding.verdict is :clear and one.finding.unjudged_pairs == 0
@@ -116,44 +183,43 @@ fn outcome_of(screened: [Screened]) -> Outcome {
   if screened.all(one => one.finding.verdict is :clear) { :acceptable } else { :unacceptable }
 }
 
-fn run(options: Options) -> Outcome {
+fn run_plain(links: [Link], edit antennas: Antennas, limits: Limits) -> Outcome {
   // The outcome is true of the findings, by the limit that the planner gave.
   claim if succeeds {
     any screen.screen(_, _, _) returned screened {
       match result {
         :acceptable => every one in screened {
-          one.finding.unjudged_pairs == 0 and one.finding.degradation_db <= options.allowed
+          one.finding.unjudged_pairs == 0 and one.finding.degradation_db <= limits.allowed_db
         }
         :unacceptable => (every one in screened { one.finding.unjudged_pairs == 0 })
           and any one in screened {
-            one.finding.verdict is :degraded and not (one.finding.degradation_db <= options.allowed)
+            one.finding.verdict is :degraded
+              and not (one.finding.degradation_db <= limits.allowed_db)
           }
         :incomplete => any one in screened { one.finding.unjudged_pairs > 0 }
       }
     }
   }
 
-  // All that was read is screened, and the report is of that screen.
-  claim before screen.screen(screened_links, used_models, limits) {
-    limits.worst_count == options.worst
-      and used_models.margin_db == options.margin
-      and any read_links(_) returned links { identical(screened_links, links) }
+  // Every link is screened, and the report is of that screen.
+  claim before screen.screen(screened_links, used_antennas, used_limits) {
+    identical(screened_links, links)
+      and used_antennas.margin_db == (old antennas).margin_db
+      and used_limits == limits
   }
 
-  claim before report.text(reported_links, reported, _, allowed_db, margin_db) {
-    allowed_db == options.allowed
-      and margin_db == options.margin
-      and any screen.screen(screened_links, _, _) returned screened {
-        identical(reported_links, screened_links) and identical(reported, screened)
-      }
+  claim before report.plain_text(reported_links, reported, _, allowed_db, margin_db) {
+    allowed_db == limits.allowed_db
+      and margin_db == (old antennas).margin_db
+      and identical(reported_links, links)
+      and any screen.screen(_, _, _) returned screened { identical(reported, screened) }
   }
 
-  links = read_links(options.hops)
-  var models = load_antennas(options.patterns, links, options.margin)
-  limits = Limits { allowed_db: options.allowed, worst_count: options.worst }
-  screened = screen.screen(links, edit models, limits)
-  print(report.text(links, screened, models.unusable, options.allowed, options.margin))
-  outcome_of(screened)
+  screened = screen.screen(links, edit antennas, limits)
+  print(
+    report.plain_text(links, screened, antennas.unusable, limits.allowed_db, antennas.margin_db)
+  )
+  plain_outcome(screened)
 }
 
 // A proposal that harms nothing is acceptable, even if some receivers stay degraded.
@@ -165,7 +231,12 @@ fn proposal_outcome(assessments: [Assessment]) -> Outcome {
   if assessments.any(one => one.impact is :harmed) { :unacceptable } else { :acceptable }
 }
 
-fn judge_proposal(options: Options, file: cli.File) -> Outcome {
+fn run_proposal(
+  proposed: Proposal,
+  regions: Regions,
+  edit antennas: Antennas,
+  limits: Limits,
+) -> Outcome {
   // A proposal only passes if every pair was judged, and each receiver that's new or was clear is
   // within the limit that the planner gave.
   claim if succeeds and result is :acceptable {
@@ -173,48 +244,37 @@ fn judge_proposal(options: Options, file: cli.File) -> Outcome {
       every one in assessments {
         one.after.unjudged_pairs == 0 and match one.history?.before {
           some(was) => was.unjudged_pairs == 0
-            and if was.degradation_db <= options.allowed {
-              one.after.degradation_db <= options.allowed
+            and if was.degradation_db <= limits.allowed_db {
+              one.after.degradation_db <= limits.allowed_db
             }
-          none => one.after.degradation_db <= options.allowed
+          none => one.after.degradation_db <= limits.allowed_db
         }
       }
     }
   }
 
-  // The regions are those of the two files, and the report and the outcome are of their screen.
-  claim before impact.assess(regions, used_models, limits) {
-    limits.worst_count == options.worst
-      and used_models.margin_db == options.margin
-      and limits.allowed_db == options.allowed
-      and any read_hops(_) returned licensed {
-        any read_proposal(_, _) returned proposed {
-          identical(regions, Regions(licensed, proposed))
-        }
-      }
+  // These regions are assessed, and the report and the outcome are of that.
+  claim before impact.assess(assessed_regions, used_antennas, used_limits) {
+    identical(assessed_regions, regions)
+      and used_antennas.margin_db == (old antennas).margin_db
+      and used_limits == limits
   }
 
   claim before report.proposal_text(_, reported_regions, reported, _, allowed_db, margin_db) {
-    allowed_db == options.allowed
-      and margin_db == options.margin
-      and any impact.assess(regions, _, _) returned assessments {
-        identical(reported_regions, regions) and identical(reported, assessments)
-      }
+    allowed_db == limits.allowed_db
+      and margin_db == (old antennas).margin_db
+      and identical(reported_regions, regions)
+      and any impact.assess(_, _, _) returned assessments { identical(reported, assessments) }
   }
 
   claim if succeeds {
     any impact.assess(_, _, _) returned assessments { result == proposal_outcome(assessments) }
   }
 
-  licensed = read_hops(options.hops)
-  proposed = read_proposal(file, licensed)
-  regions = Regions(licensed, proposed)
-  var models = load_antennas(options.patterns, regions.before + regions.after, options.margin)
-  limits = Limits { allowed_db: options.allowed, worst_count: options.worst }
-  assessments = impact.assess(regions, edit models, limits)
+  assessments = impact.assess(regions, edit antennas, limits)
   print(
     report.proposal_text(
-      proposed, regions, assessments, models.unusable, options.allowed, options.margin,
+      proposed, regions, assessments, antennas.unusable, limits.allowed_db, antennas.margin_db,
     )
   )
   proposal_outcome(assessments)
@@ -228,9 +288,7 @@ fn print(text: Str) {
 
 fn main() -> u8 {
   options = read_options() catch e { return cli.report(e) }
-  outcome = {
-    if options.proposal is some(file) { judge_proposal(options, file) } else { run(options) }
-  } catch failure {
+  outcome = run(options) catch failure {
     return io.report(
       failure.trouble.exit_code,
       "hop-screen: {system.unquoted_line(failure.message)}",

@@ -7,7 +7,7 @@ import ./impact { Assessment, Impact, Regions }
 import ./proposal { Proposal }
 import ./screen { AllowedDecibels, Contribution, Finding, Screened }
 
-pub fn text(
+pub fn plain_text(
   links: [Link],
   screened: [Screened],
   unusable_models: Map<Text, Text>,
