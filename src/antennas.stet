@@ -7,6 +7,7 @@ import reopen
 import tasks
 import ./geometry { OffAxisAngle }
 import ./patterns { BoresightGain, Pattern, Patterns }
+import ./rounding
 
 // One crash may have nothing to do with the pattern, as when the system kills the process. A second
 // in the same call, in a new process, is the pattern's fault.
@@ -276,18 +277,9 @@ pub proof fn a_larger_margin_never_lowers_a_gain(less: Gain, more: Gain) {
 
   claim less.dbi <= more.dbi <= 100.0
 
-  (wide, narrow) = (less.pattern_db - less.margin_db, more.pattern_db - more.margin_db)
-  differences_keep_order(less.pattern_db, less.margin_db, more.margin_db)
-  differences_keep_order(
-    less.boresight_gain,
-    narrow.max_ignoring_nan(0.0),
-    wide.max_ignoring_nan(0.0),
-  )
-  differences_keep_order(less.boresight_gain, 0.0, narrow.max_ignoring_nan(0.0))
-}
-
-proof fn differences_keep_order(whole: F64, smaller: F64, larger: F64) {
-  require smaller <= larger, whole.is_finite() or (whole >= 0.0 and larger.is_finite())
-
-  claim whole - larger <= whole - smaller
+  wide = (less.pattern_db - less.margin_db).max_ignoring_nan(0.0)
+  narrow = (more.pattern_db - more.margin_db).max_ignoring_nan(0.0)
+  rounding.remainders_keep_order(less.pattern_db, less.margin_db, more.margin_db)
+  rounding.differences_keep_order(less.boresight_gain, narrow, wide)
+  rounding.differences_keep_order(less.boresight_gain, 0.0, narrow)
 }

@@ -3,9 +3,10 @@ import ./antennas { Antennas }
 import ./channels { Channel }
 import ./hops { Hop, Link }
 import ./pairs { interferers }
-import ./power { Power, decibels, math_behaves }
+import ./power { Power, decibels, i_over_n }
 import ./proposal { Proposal }
 import ./rise { Exposure }
+import ./rounding { log_keeps_order }
 import ./screen {
   AllowedDecibels, Contribution, Finding, Limits, Screening, are_the_worst, screen_receiver,
 }
@@ -311,7 +312,11 @@ pub proof fn no_more_interference_is_no_harm(
     history.heard_after.heard_from(hop) <= history.heard_before.heard_from(hop)
   }
 
-  require math_behaves(one.after.interference, history.before.interference, noise)
+  require noise.is_positive_and_finite()
+  require log_keeps_order(
+    1.0 + i_over_n(one.after.interference, noise),
+    1.0 + i_over_n(history.before.interference, noise),
+  )
 
   claim one.impact is not :harmed
 
@@ -341,10 +346,14 @@ pub proof fn nothing_hides_a_newcomer(
   require alone.milliwatts == rise.milliwatts_from(newcomer, one.after.judged, regions.after)
   require identical(regions.after[one.after.victim].noise(), noise)
   require power.threshold_degradation_db(alone, noise) > allowed_db
-  require math_behaves(alone, one.after.interference, noise)
+  require noise.is_positive_and_finite()
+  require log_keeps_order(
+    1.0 + i_over_n(alone, noise),
+    1.0 + i_over_n(one.after.interference, noise),
+  )
   require if one.history is some(history) {
-    0.0 < history.heard_before.noise.milliwatts < F64.infinity()
-      and power.log_behaves(power.noise_rise(alone, noise), 1.0 + history.rise)
+    history.heard_before.noise.is_positive_and_finite()
+      and log_keeps_order(1.0 + i_over_n(alone, noise), 1.0 + history.rise)
   }
 
   claim one.impact is :harmed | :unknown
@@ -356,8 +365,34 @@ pub proof fn nothing_hides_a_newcomer(
   // If it was there before, the rise is too much as well.
   if one.history is some(history) {
     rise.a_hop_that_is_not_there_is_not_heard(newcomer, history.before.judged, regions.before)
-    power.only_interference_degrades(alone.milliwatts / noise.milliwatts)
     rise.a_newcomer_counts_in_full(newcomer, history.heard_before, history.heard_after)
-    power.a_higher_ratio_never_degrades_less(alone.milliwatts / noise.milliwatts, history.rise)
+    a_larger_rise_is_too_much(
+      alone,
+      history.heard_after.heard_from(newcomer),
+      noise,
+      history.rise,
+      allowed_db,
+    )
   }
+}
+
+// `heard` is the figure for `alone` that the rise was worked out from.
+proof fn a_larger_rise_is_too_much(
+  alone: Power,
+  heard: F64,
+  noise: Power,
+  rise: F64,
+  allowed_db: AllowedDecibels,
+) {
+  require heard == alone.milliwatts,
+    noise.is_positive_and_finite(),
+    rise >= heard / noise.milliwatts
+  require power.threshold_degradation_db(alone, noise) > allowed_db
+  require log_keeps_order(1.0 + i_over_n(alone, noise), 1.0 + rise)
+
+  claim would_degrade_alone(rise, allowed_db)
+
+  rounding.quotients_keep_order(alone.milliwatts, heard, noise.milliwatts)
+  power.only_interference_degrades(i_over_n(alone, noise))
+  power.a_higher_ratio_never_degrades_less(i_over_n(alone, noise), rise)
 }

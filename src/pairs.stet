@@ -5,6 +5,7 @@ import math { pi }
 import ./geometry { OffAxisAngle, off_axis_angle }
 import ./hops { Link }
 import ./power { Power, decibels }
+import ./rounding
 
 const light_meters_per_second = 299_792_458.0
 
@@ -78,22 +79,10 @@ pub proof fn more_gain_never_delivers_less(
     < received_dbm(source, victim, meters, less_dbi))
 
   hertz = source.channel.hertz()
-  more_gain_never_loses_more(free_space_loss_db(meters, hertz), less_dbi, more_dbi)
-  more_loss_never_leaves_more(
+  rounding.remainders_keep_order(free_space_loss_db(meters, hertz), less_dbi, more_dbi)
+  rounding.differences_keep_order(
     source.power_dbm + decibels(source.channel.share_inside(victim.channel)),
     net_loss_db(meters, hertz, more_dbi),
     net_loss_db(meters, hertz, less_dbi),
   )
-}
-
-proof fn more_gain_never_loses_more(loss_db: F64, less_dbi: F64, more_dbi: F64) {
-  require less_dbi <= more_dbi
-
-  claim (loss_db - more_dbi).max_ignoring_nan(0.0) <= (loss_db - less_dbi).max_ignoring_nan(0.0)
-}
-
-proof fn more_loss_never_leaves_more(sent_dbm: F64, less_db: F64, more_db: F64) {
-  require less_db <= more_db
-
-  claim not (sent_dbm - less_db < sent_dbm - more_db)
 }

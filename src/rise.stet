@@ -2,6 +2,7 @@
 // hop's fall would cancel another's rise, and a strong hop would round a weaker one away.
 import ./hops { Link }
 import ./power { Milliwatts, Power, sum_of_milliwatts }
+import ./rounding
 import ./screen { Contribution }
 
 // What a receiver hears in one region. A change may alter its own noise too.
@@ -68,28 +69,25 @@ pub spec fn sum_of_rises(hops: [Str], before: Exposure, after: Exposure) -> F64 
 }
 
 pub proof fn no_stronger_hop_is_no_rise(hops: [Str], before: Exposure, after: Exposure) {
-  require identical(after.noise, before.noise), 0.0 < after.noise.milliwatts < F64.infinity()
+  require identical(after.noise, before.noise), after.noise.is_positive_and_finite()
   require every hop: Text { after.heard_from(hop) <= before.heard_from(hop) }
 
   claim sum_of_rises(hops, before, after) == 0.0
 
   if hops.last() is some(last) {
     no_stronger_hop_is_no_rise(hops[..hops.size - 1], before, after)
-    less_is_no_rise(after.heard_from(last), before.heard_from(last), after.noise.milliwatts)
+    rounding.quotients_keep_order(
+      after.heard_from(last),
+      before.heard_from(last),
+      after.noise.milliwatts,
+    )
   }
-}
-
-proof fn less_is_no_rise(less: Milliwatts, more: Milliwatts, noise: F64) {
-  require less <= more, 0.0 < noise < F64.infinity()
-
-  claim not (less / noise - more / noise > 0.0)
 }
 
 // A hop that wasn't heard before adds its whole I/N to the rise, even with rounding.
 pub proof fn a_newcomer_counts_in_full(newcomer: Str, before: Exposure, after: Exposure) {
   require before.heard_from(newcomer) == 0.0
-  require 0.0 < before.noise.milliwatts < F64.infinity(),
-    0.0 < after.noise.milliwatts < F64.infinity()
+  require before.noise.is_positive_and_finite(), after.noise.is_positive_and_finite()
 
   claim sum_of_rises(after.by_hop.keys(), before, after)
     >= after.heard_from(newcomer) / after.noise.milliwatts
@@ -107,8 +105,7 @@ proof fn a_listed_newcomer_counts_in_full(
 ) {
   require any hop in hops { hop == newcomer }
   require before.heard_from(newcomer) == 0.0
-  require 0.0 < before.noise.milliwatts < F64.infinity(),
-    0.0 < after.noise.milliwatts < F64.infinity()
+  require before.noise.is_positive_and_finite(), after.noise.is_positive_and_finite()
 
   claim sum_of_rises(hops, before, after) >= after.heard_from(newcomer) / after.noise.milliwatts
 
@@ -134,8 +131,9 @@ pub proof fn a_hop_is_no_more_than_the_total(hop: Str, pairs: [Contribution], li
     others = pairs[..pairs.size - 1]
     a_hop_is_no_more_than_the_total(hop, others, links)
     prove identical(pairs.map(pair => pair.power)[..others.size], others.map(pair => pair.power))
-    power.rounding_keeps_order(
+    rounding.sums_keep_order(
       milliwatts_from(hop, others, links),
+      last.power.milliwatts,
       sum_of_milliwatts(others.map(pair => pair.power)),
       last.power.milliwatts,
     )

@@ -2,7 +2,8 @@
 import ./antennas { Antennas, Gain, Lookup }
 import ./hops { Link }
 import ./pairs { InterferencePath, interferers, received_power }
-import ./power { Power, math_behaves, sum_of_milliwatts, threshold_degradation_db }
+import ./power { Power, i_over_n, sum_of_milliwatts, threshold_degradation_db }
+import ./rounding { log_keeps_order, pow_keeps_order }
 
 pub type AllowedDecibels = F64 where it >= 0.0 and it.is_finite(), "must be a number, 0 or more"
 
@@ -273,7 +274,11 @@ pub proof fn another_pair_never_helps(
   require at < more.judged.size and identical(more.judged.without(at), fewer.judged)
 
   claim more.interference.milliwatts >= fewer.interference.milliwatts
-  claim if math_behaves(fewer.interference, more.interference, noise) {
+  claim if noise.is_positive_and_finite()
+      and log_keeps_order(
+        1.0 + i_over_n(fewer.interference, noise),
+        1.0 + i_over_n(more.interference, noise),
+      ) {
     more.degradation_db >= fewer.degradation_db
       and if fewer.verdict is :degraded { more.verdict is :degraded }
   } by {
@@ -339,7 +344,7 @@ spec fn Contribution.is_repeated_by(
     and source.channel.overlaps(victim.channel)
     and received_power(source, victim, @path.meters, first_dbi) returns _
     and received_power(source, victim, again.path.meters, again_dbi) returns _
-    and power.pow_behaves(
+    and pow_keeps_order(
       pairs.received_dbm(source, victim, @path.meters, first_dbi),
       pairs.received_dbm(source, victim, again.path.meters, again_dbi),
     )
@@ -361,7 +366,7 @@ proof fn a_larger_margin_never_weakens_a_pair(
   // Neither end's gain falls, so nor does their sum.
   antennas.a_larger_margin_never_lowers_a_gain(less.transmit_gain, more.transmit_gain)
   antennas.a_larger_margin_never_lowers_a_gain(less.receive_gain, more.receive_gain)
-  gains_keep_order(
+  rounding.sums_keep_order(
     less.transmit_gain.dbi, less.receive_gain.dbi, more.transmit_gain.dbi, more.receive_gain.dbi,
   )
   pairs.more_gain_never_delivers_less(
@@ -371,16 +376,4 @@ proof fn a_larger_margin_never_weakens_a_pair(
     less.transmit_gain.dbi + less.receive_gain.dbi,
     more.transmit_gain.dbi + more.receive_gain.dbi,
   )
-}
-
-proof fn gains_keep_order(a: F64, b: F64, larger_a: F64, larger_b: F64) {
-  require a <= larger_a <= 100.0, b <= larger_b <= 100.0
-
-  claim a + b <= larger_a + larger_b
-
-  // Raise the first term.
-  prove a + b <= larger_a + b
-
-  // Then raise the second.
-  prove larger_a + b <= larger_a + larger_b
 }
