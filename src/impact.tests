@@ -1,18 +1,10 @@
 import system { FakeLog }
 import ./antennas { Margin }
+import ./grid { GridHop }
 import ./hop_file
-import ./samples { disk_with_patterns, hop_csv, proposal_csv, withdrawal }
+import ./samples { disk_with_patterns, hop_csv, northern, proposal_csv, victim_row, withdrawal }
 
 with Fs, Disk = disk_with_patterns(), Log = FakeLog.new()
-
-// V's receiver is at 0, 0 and points west. Its noise is -95.50 dBm.
-const victim_row = "V,28,4,West,0,-0.1,50,dish,7000,20,Hub,0,0,50,dish,,"
-
-// It's north of V's receiver, where its I/N is 0.17 at 57 dBm, 0.34 at 60 dBm and 34 at 80 dBm. An
-// I/N of 0.26 is 1 dB.
-fn northern(id: Str, power_dbm: Int, model: Str = "horn") -> Text {
-  "{id},28,4,Near,0.1,0,50,{model},7000,{power_dbm},Far,0.101,0,50,horn,,"
-}
 
 // A region may be empty, as when every hop is withdrawn, though a hops file may not.
 fn hops_of(rows: [Text]) -> List<Hop> {
@@ -142,28 +134,9 @@ test "the proposal's strongest contributor is named too, if there is one" {
   expect named_for_victim([withdrawal("A")]) == "B C"
 }
 
-// The ends are on a small grid and a few channels, so that shared sites and overlaps are common.
-// Some powers are so low that their receivers stay clear.
-type Step = Int where 0 <= it <= 3
-type Model = Int where 0 <= it <= 11
-type GridEnd { north: Step, east: Step, model: Model, channel: Step, loudness: Step }
-type GridHop { a: GridEnd, b: GridEnd, noise_figure: Step, is_one_way: Bool, is_renamed: Bool }
-
 // `restate` changes a hop to what it already is, with its ends swapped.
 type Fate = keep | withdraw | restate | change(GridHop) | add
 type Plan = List<(GridHop, Fate)> where it.size <= 12
-
-fn GridEnd.cells(self, site: Str, height_m: Int, sends: Bool) -> Text {
-  model = if @model == 11 { "missing" } else if @model % 2 == 0 { "dish" } else { "horn" }
-  transmitter = if sends { "{7000 + 14 * @channel},{20 * @loudness - 10}" } else { "," }
-  "{site},50.{@north},8.{@east},{height_m},{model},{transmitter}"
-}
-
-fn GridHop.row(self, id: Str, is_swapped: Bool = false) -> Text {
-  a = @a.cells("Low", 50, sends: true)
-  b = @b.cells(if @is_renamed { "Top" } else { "High" }, 80, sends: not @is_one_way)
-  "{id},28,{@noise_figure},{if is_swapped { "{b},{a}" } else { "{a},{b}" }}"
-}
 
 // The region after is written out from the plan, and owes nothing to the proposal's code.
 type Files { before: List<Text> = [], proposal: List<Text> = [], after: List<Text> = [] }
@@ -211,21 +184,30 @@ table Allowance | db: AllowedDecibels {
   generous      | 20.0
 }
 
-test "a proposal's figures are two plain screens', and no receiver that they'd flag gets by" (
-  plan: Plan,
-  allowed: Allowance,
-  margin: Margin?,
-) {
-  files = files_for(plan)
-  if files.proposal.is_empty() { return }
-  margin_db = margin else 0.0
+// A drawn region and proposal, and the options that they're screened with.
+type Trial { plan: Plan, allowed: Allowance, margin: Margin? }
+
+// Returns each reached receiver's assessment by its name, or none if the plan proposes nothing.
+fn Trial.assessed(self) -> Map<Text, Assessment>? {
+  files = files_for(@plan)
+  if files.proposal.is_empty() { return none }
   regions = regions_of(files.before, files.proposal)
-  assessed = Map.of(
-    regions.assessed(allowed.db, margin_db),
+  Map.of(
+    regions.assessed(@allowed.db, @margin else 0.0),
     one => (name_of(regions.after[one.after.victim]), one),
   )
-  before = plain_screen(files.before, allowed.db, margin_db)
-  after = plain_screen(files.after, allowed.db, margin_db)
+}
+
+fn Trial.screened(self, rows: [Text]) -> Map<Text, Finding> {
+  plain_screen(rows, @allowed.db, @margin else 0.0)
+}
+
+test "a proposal's figures are two plain screens', and no receiver that they'd flag gets by" (
+  trial: Trial,
+) {
+  assessed = trial.assessed() else return
+  files = files_for(trial.plan)
+  (before, after) = (trial.screened(files.before), trial.screened(files.after))
 
   expect assessed.all((name, _) => after.has(name))
   for name, now in after {
@@ -246,54 +228,35 @@ test "a proposal's figures are two plain screens', and no receiver that they'd f
 fn id_of(row: Str) -> Str { row.cut(',').0 }
 
 // Screens two hops by themselves, and returns the findings for `victim`'s receivers.
-fn screen_against(
-  victim: Text,
-  other: Text,
-  allowed_db: AllowedDecibels,
-  margin_db: Margin,
-) -> Map<Text, Finding> {
-  var findings = plain_screen([victim, other], allowed_db, margin_db)
+fn Trial.screened_against(self, victim: Text, other: Text) -> Map<Text, Finding> {
+  var findings = @screened([victim, other])
   findings.retain((name, _) => name.starts_with("{id_of(victim)} at "))
   findings
 }
 
-test "no receiver gets by if an added hop alone would degrade it" (
-  plan: Plan,
-  allowed: Allowance,
-  margin: Margin?,
-) {
-  files = files_for(plan)
-  if files.proposal.is_empty() { return }
-  margin_db = margin else 0.0
-  regions = regions_of(files.before, files.proposal)
-  impacts = Map.of(
-    regions.assessed(allowed.db, margin_db),
-    one => (name_of(regions.after[one.after.victim]), one.impact),
-  )
+test "no receiver gets by if an added hop alone would degrade it" (trial: Trial) {
+  assessed = trial.assessed() else return
+  files = files_for(trial.plan)
   for added in files.proposal.filter_map(row => row.strip_prefix("add,")) {
     for victim in files.after.filter(row => row != added) {
-      for name, alone in screen_against(victim, added, allowed.db, margin_db) {
-        if alone.verdict is :degraded { expect impacts.get(name) is some(:harmed | :unknown) }
+      for name, alone in trial.screened_against(victim, added) {
+        if alone.verdict is :degraded {
+          expect assessed.get(name)?.impact is some(:harmed | :unknown)
+        }
       }
     }
   }
 }
 
-test "withdrawing hops, or changing them to what they are, harms nothing" (
-  plan: Plan,
-  allowed: Allowance,
-  margin: Margin?,
-) {
-  files = files_for(plan.map(((hop, fate)) => match fate {
+test "withdrawing hops, or changing them to what they are, harms nothing" (trial: Trial) {
+  plan = trial.plan.map(((hop, fate)) => match fate {
     :change(_) => (hop, Fate.restate)
     :add => (hop, Fate.keep)
     else => (hop, fate)
-  }))
+  })
 
-  if files.proposal.is_empty() { return }
-  expect regions_of(files.before, files.proposal)
-    .assessed(allowed.db, margin else 0.0)
-    .all(one => one.impact is not :harmed)
+  assessed = Trial { ..trial, plan }.assessed() else return
+  expect assessed.all((_, one) => one.impact is not :harmed)
 }
 
 test "a larger margin never lowers a receiver's interference, or clears it" (

@@ -1,5 +1,6 @@
 // These tests run the real main, with the real Python module, on a simulated machine.
 import server/scenarios { CommandResult, run_command, start_command, write_file }
+import ./grid { GridHop }
 import ./samples { dish, header, hop_csv, horn, proposal_csv, withdrawal }
 
 // The first two are on one line and point the same way, so Behind's transmitter reaches Ahead's
@@ -191,29 +192,19 @@ test "a report that can't be written isn't taken for a result" with scenarios {
   })
 }
 
-// The ends are on a small grid and a few channels, so that shared sites and ties are common.
-type Step = Int where 0 <= it <= 3
-type GridEnd { north: Step, east: Step, is_dish: Bool, channel: Step }
-type GridHop { a: GridEnd, b: GridEnd, is_swapped: Bool }
-
-fn GridEnd.cells(self, site: Str, height_m: Int) -> Text {
-  model = if @is_dish { "dish" } else { "horn" }
-  "{site},50.{@north},8.{@east},{height_m},{model},{7000 + 14 * @channel},20"
-}
-
-test "the order of the ends, and of the rows, doesn't change the report" (grid: List<GridHop>)
-    with scenarios {
+test "the order of the ends, and of the rows, doesn't change the report" (
+  drawn: List<(GridHop, Bool)>,
+) with scenarios {
   var rows = List<Text>(), shuffled = List<Text>()
-  for at, hop in grid {
-    (a, b) = (hop.a.cells("Low", 50), hop.b.cells("High", 80))
-    rows.push("H{at},28,4,{a},{b}")
-    shuffled.insert(0, if hop.is_swapped { "H{at},28,4,{b},{a}" } else { "H{at},28,4,{a},{b}" })
+  for at, (hop, is_swapped) in drawn {
+    rows.push(hop.uniform().row("H{at}"))
+    shuffled.insert(0, hop.uniform().row("H{at}", is_swapped))
   }
 
   with_region([], () => {
     write_file("hops.csv", header + "\n" + rows.join("\n"))
     first = run_command("hops.csv patterns --allowed 0")
-    if grid.is_empty() {
+    if drawn.is_empty() {
       expect first == refusal("hops.csv: the file has no hops")
     } else {
       expect first.exit_code <= 1 and first.stderr == ""

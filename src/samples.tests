@@ -16,6 +16,16 @@ pub const dish = "GAIN 40\n0 0\n10 30\n70 60\n180 60\n"
 // Its discrimination is 1 dB for every 6 degrees.
 pub const horn = "GAIN 20\n0 0\n180 30\n"
 
+// V's receiver is at 0, 0 and points west. Its noise is -95.50 dBm.
+pub const victim_row = "V,28,4,West,0,-0.1,50,dish,7000,20,Hub,0,0,50,dish,,"
+
+// The transmitter is `degrees` north of V's receiver, and points away from it. From 0.1 degrees,
+// that's 130.22 dB of path loss, -10 dBi from a horn and -20 dBi from V's dish. So its I/N is 0.17
+// at 57 dBm, 0.34 at 60 dBm and 34 at 80 dBm. An I/N of 0.26 is 1 dB.
+pub fn northern(id: Str, power_dbm: Int, model: Str = "horn", degrees: F64 = 0.1) -> Text {
+  "{id},28,4,Near,{degrees},0,50,{model},7000,{power_dbm},Far,{degrees + 0.001},0,50,horn,,"
+}
+
 pub fn links_of(rows: [Str]) -> List<Link> {
   hop_file.parse(hop_csv(rows)).flat_map(hop => hop.links())
 }

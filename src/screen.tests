@@ -1,18 +1,9 @@
 import sim
 import system { FakeLog }
 import ./patterns { Patterns }
-import ./samples { disk_with_patterns, links_of }
+import ./samples { disk_with_patterns, links_of, northern, victim_row }
 
 with Fs, Disk = disk_with_patterns(), Log = FakeLog.new()
-
-// The victim's receiver is at 0, 0 and points west. Its noise is -95.50 dBm.
-const victim_row = "V,28,4,West,0,-0.1,50,dish,7000,20,Hub,0,0,50,dish,,"
-
-// The transmitter is `degrees` north of the victim's receiver, and points away from it. From 0.1
-// degrees, that's 130.22 dB of path loss, -10 dBi from a horn and -20 dBi from the victim's dish.
-fn northern_row(id: Str, degrees: F64, model: Str, power_dbm: Int) -> Text {
-  "{id},28,4,Near,{degrees},0,50,{model},7000,{power_dbm},Far,{degrees + 0.001},0,50,horn,,"
-}
 
 fn screen_victim(others: [Text], allowed_db: AllowedDecibels = 1.0) -> Screened {
   links = links_of([victim_row, others.join("\n")])
@@ -30,46 +21,43 @@ test "a hop on its own is clear" {
 }
 
 test "two interferers that are each allowed can be too much together" {
-  one = victim_finding([northern_row("A", 0.1, "horn", 57)])
+  one = victim_finding([northern("A", 57)])
   expect one.interference.dbm().is_near(-103.22, 0.02)
   expect one.degradation_db.is_near(0.68, 0.005) and one.verdict is :clear
 
-  two = victim_finding([northern_row("A", 0.1, "horn", 57), northern_row("B", 0.1, "horn", 57)])
+  two = victim_finding([northern("A", 57), northern("B", 57)])
   expect two.interference.dbm().is_near(-100.21, 0.02)
   expect two.degradation_db.is_near(1.27, 0.005) and two.verdict is :degraded
 }
 
 test "exactly the allowed degradation is clear" {
-  others = [northern_row("A", 0.1, "horn", 57)]
+  others = [northern("A", 57)]
   expect victim_finding(others, victim_finding(others).degradation_db).verdict is :clear
 }
 
 test "the worst contributors come first, and the rest still count" {
-  Screened { finding, worst } = screen_victim([
-    northern_row("Weak", 0.1, "horn", 50),
-    northern_row("Strong", 0.1, "horn", 60),
-    northern_row("Middling", 0.1, "horn", 55),
-  ])
+  Screened { finding, worst } =
+    screen_victim([northern("Weak", 50), northern("Strong", 60), northern("Middling", 55)])
   expect worst.map(contribution => contribution.source) == [2, 3]
   expect finding.judged_pairs == 3 and finding.interference.dbm().is_near(-98.71, 0.02)
 }
 
 test "an unjudged pair keeps a receiver from being clear, but not from being degraded" {
-  unusable = northern_row("A", 0.1, "missing", 0)
-  quiet = victim_finding([unusable, northern_row("B", 0.1, "horn", 0)])
+  unusable = northern("A", 0, "missing")
+  quiet = victim_finding([unusable, northern("B", 0)])
   expect quiet.verdict is :unknown and quiet.judged_pairs == 1 and quiet.unjudged_pairs == 1
-  expect victim_finding([unusable, northern_row("B", 0.1, "horn", 70)]).verdict is :degraded
+  expect victim_finding([unusable, northern("B", 70)]).verdict is :degraded
 }
 
 test "a transmitter in the receiver's own place is the worst case" {
-  finding = victim_finding([northern_row("A", 0.0, "horn", 10)])
+  finding = victim_finding([northern("A", 10, degrees: 0.0)])
   expect finding.verdict is :degraded and finding.interference.milliwatts == 10.0
 }
 
 // Each receiver makes two calls. This has the first `good_calls` answer 50 dB, the next `bad_calls`
 // fail, and the `later_calls` answer 50 dB again.
 fn screen_with_failures(good_calls: Int, bad_calls: Int, later_calls: Int) -> List<Screened> {
-  links = links_of([victim_row, northern_row("A", 0.1, "dish", 20)])
+  links = links_of([victim_row, northern("A", 20, "dish")])
   var antennas = Antennas.load("patterns", ["dish", "horn"])
   sim.allow_panics(bad_calls)
   for _ in 0..good_calls { Patterns.discrimination.answer_next([50.0]) }
