@@ -1,14 +1,10 @@
 // These tests run the real main, with the real Python module, on a simulated machine.
 import server/scenarios { CommandResult, run_command, start_command, write_file }
 import ./grid { GridHop }
-import ./samples { dish, header, hop_csv, horn, proposal_csv, withdrawal }
-
-// The first two are on one line and point the same way, so Behind's transmitter reaches Ahead's
-// receiver almost on both axes: 20 dBm, plus 60 dBi, less 139.82 dB for 33.4 km. The Earth's curve
-// puts each end 0.1 degrees off, which takes away another 0.32 dB.
-const ahead = "Ahead,28,4,C,0,0.2,50,dish,7000,20,D,0,0.3,50,dish,,"
-const behind = "Behind,28,4,A,0,0,50,horn,7000,20,B,0,0.1,50,horn,,"
-const no_pattern = "Odd,28,4,E,1,0,50,yagi,7000,20,F,1,0.1,50,dish,,"
+import ./samples {
+  ahead, behind, dish, h1, h2, h3, h4, header, hop_csv, horn, large_dish, new_hop, no_pattern,
+  proposal_csv, small_dish, spur, withdrawal,
+}
 
 fn with_region(rows: [Str], scene: fn()) {
   files: List<(Str, [u8])> = [("patterns/dish.pat", dish.bytes), ("patterns/horn.pat", horn.bytes)]
@@ -81,19 +77,6 @@ test "bad input is refused before anything is screened" with scenarios {
 fn refusal(message: Str) -> CommandResult {
   CommandResult { exit_code: 2, stderr: "hop-screen: {message}\n" }
 }
-
-// Three of the example's hops, of which NEW and H1 degrade each other by more than 25 dB.
-const h1 = "H1,28,4,Millbrook,51.000,-2.000,180,dish-1.8m,7442,24,"
-  + "Beacon Hill,51.020,-1.700,260,dish-1.8m,7596,24"
-
-const h3 = "H3,14,5,Castle Farm,50.900,-1.900,120,dish-0.6m,7477,18,"
-  + "Quarry,50.850,-1.750,170,dish-1.8m,7631,18"
-
-const new_hop = "NEW,28,4,Westmoor,50.985,-2.100,140,dish-0.6m,7456,27,"
-  + "Church End,51.010,-1.920,160,dish-0.6m,,"
-
-const small_dish = "GAIN 31\n0 0\n2.3 3\n6 16\n20 27\n60 36\n100 54\n180 56\n"
-const large_dish = "GAIN 40.5\n0 0\n0.8 3\n2 18\n5 26\n20 38\n60 46\n100 64\n180 66\n"
 
 fn with_example(hops_file: Str, scene: fn()) {
   files: List<(Str, [u8])> = [
@@ -215,14 +198,6 @@ test "the order of the ends, and of the rows, doesn't change the report" (
   })
 }
 
-const h2 = "H2,28,4,Oakfield,51.150,-2.050,150,dish-0.6m,7442,20,"
-  + "Longdown,51.160,-1.850,210,dish-0.6m,7596,20"
-
-const h4 = new_hop.replace("NEW", "H4")
-
-const spur = "SPUR,28,4,Fox Lane,50.960,-2.020,130,dish-0.6m,7430,20,"
-  + "Mill Pond,50.975,-1.960,150,dish-0.6m,,"
-
 fn judge(proposal_file: Str, options: Str = "") -> CommandResult {
   write_file("proposal.csv", proposal_file)
   run_command("hops.csv patterns --proposal proposal.csv {options}")
@@ -256,7 +231,7 @@ test "a new hop harms its own receiver and a licensed one" with scenarios {
 
 test "neither old interference nor a model that isn't needed counts against a proposal"
     with scenarios {
-  with_example(hop_csv([h1, h2, h3.replace("dish-0.6m", "lost"), h4]), () => {
+  with_example(hop_csv([h1, h2, h3.replace("dish-0.6m", "lost"), new_hop]), () => {
     result = judge(proposal_csv(["add,{spur.replace("7430,20", "7430,0")}"]))
     expect result.exit_code == 0
     expect result.stdout == """
@@ -276,14 +251,14 @@ test "neither old interference nor a model that isn't needed counts against a pr
 }
 
 test "old interference can't hide a strong newcomer" with scenarios {
-  with_example(hop_csv([h1, h2, h3, h4]), () => {
+  with_example(hop_csv([h1, h2, h3, new_hop]), () => {
     result = judge(proposal_csv(["add,{spur}"]), "--worst 1")
     expect result.exit_code == 1
     expect result.stdout == """
       H1 at Beacon Hill, 7442 MHz: harmed, 25.75 dB before, 25.78 dB after
         interference -69.7 dBm from 3 transmitters, noise -95.5 dBm
         hop   from        dBm  share    km  tx angle  rx angle
-        H4    Westmoor  -69.8    99%  28.3       4.4       1.8
+        NEW   Westmoor  -69.8    99%  28.3       4.4       1.8
         SPUR  Fox Lane  -90.9     1%  23.4       5.0      10.5
 
       Proposed and unharmed:
@@ -299,14 +274,15 @@ test "old interference can't hide a strong newcomer" with scenarios {
 }
 
 test "a change of channel relieves two receivers" with scenarios {
-  with_example(hop_csv([h1, h2, h3, h4]), () => {
-    result =
-      judge("{header},action\n{h4.replace("7456", "7512")},change\nH3{",".repeat(17)}withdraw\n")
+  with_example(hop_csv([h1, h2, h3, new_hop]), () => {
+    result = judge(
+      "{header},action\n{new_hop.replace("7456", "7512")},change\nH3{",".repeat(17)}withdraw\n"
+    )
     expect result.exit_code == 0
     expect result.stdout == """
       Relieved:
         H1 at Beacon Hill, 7442 MHz: 25.75 dB before, 0.02 dB after
-        H4 at Church End, 7512 MHz: 35.30 dB before, 0.00 dB after
+        NEW at Church End, 7512 MHz: 35.30 dB before, 0.00 dB after
 
       Proposal: 0 added, 1 changed, 1 withdrawn, with 1 dB allowed
       Receivers reached: 0 harmed, 2 relieved, 1 unharmed, 0 unknown
@@ -318,17 +294,18 @@ test "a change of channel relieves two receivers" with scenarios {
 }
 
 test "a small rise harms a receiver that was only just clear" with scenarios {
-  with_example(hop_csv([h1, h2, h3, h4.replace("7456,27", "7456,-6")]), () => {
-    result = judge(proposal_csv(["change,{h4.replace("7456,27", "7456,-4")}", withdrawal("H2")]))
+  with_example(hop_csv([h1, h2, h3, new_hop.replace("7456,27", "7456,-6")]), () => {
+    result =
+      judge(proposal_csv(["change,{new_hop.replace("7456,27", "7456,-4")}", withdrawal("H2")]))
     expect result.exit_code == 1
     expect result.stdout == """
       H1 at Beacon Hill, 7442 MHz: harmed, 0.76 dB before, 1.13 dB after
         interference -100.8 dBm from 1 transmitter, noise -95.5 dBm
         hop  from         dBm  share    km  tx angle  rx angle
-        H4   Westmoor  -100.8   100%  28.3       4.4       1.8
+        NEW  Westmoor  -100.8   100%  28.3       4.4       1.8
 
       Proposed and unharmed:
-        H4 at Church End, 7456 MHz: 35.30 dB before, 35.30 dB after
+        NEW at Church End, 7456 MHz: 35.30 dB before, 35.30 dB after
 
       Proposal: 0 added, 1 changed, 1 withdrawn, with 1 dB allowed
       Receivers reached: 1 harmed, 0 relieved, 2 unharmed, 0 unknown
@@ -363,7 +340,7 @@ test "a missing pattern leaves a proposal's receivers unknown" with scenarios {
 test "swapping a hop's ends harms nothing, even with 0 dB allowed" with scenarios {
   swapped = "H1,28,4,Beacon Hill,51.020,-1.700,260,dish-1.8m,7596,24,"
     + "Millbrook,51.000,-2.000,180,dish-1.8m,7442,24"
-  with_example(hop_csv([h1, h2, h3, h4]), () => {
+  with_example(hop_csv([h1, h2, h3, new_hop]), () => {
     result = judge(proposal_csv(["change,{swapped}"]), "--allowed 0")
     expect result.exit_code == 0
     expect result.stdout == """
@@ -382,7 +359,7 @@ test "swapping a hop's ends harms nothing, even with 0 dB allowed" with scenario
 
 test "a wrong proposal is refused, with its file and line" with scenarios {
   with_example(hop_csv([h1, h2, h3]), () => {
-    expect judge(proposal_csv(["add,{new_hop}", "change,{h4}"])) == refusal(
+    expect judge(proposal_csv(["add,{new_hop}", "change,{spur}"])) == refusal(
       "proposal.csv: line 3: no licensed hop has this name, so it can't be changed or withdrawn"
     )
     expect judge(proposal_csv([])) == refusal("proposal.csv: the proposal has no hops")
@@ -443,12 +420,8 @@ test "a margin raises the interference at both ends of every pair" with scenario
   })
 }
 
-// It shares its channels with H1 and H2, and all three are clear by their patterns.
-const fosse_gate = "H4,28,4,Fosse Gate,50.880,-2.080,140,dish-0.6m,7442,20,"
-  + "Stone Down,50.870,-1.880,200,dish-1.8m,7596,20"
-
 test "a margin of 0 changes neither kind of report" with scenarios {
-  with_example(hop_csv([h1, h2, fosse_gate]), () => {
+  with_example(hop_csv([h1, h2, h4]), () => {
     zero = "--margin {each("0", "0.00", "-0")}"
     expect run_command("hops.csv patterns {zero}") == CommandResult {
       stdout: "Receivers: 0 degraded by more than 1 dB, 6 clear, 0 unknown\nPairs: 12 judged, 0 not judged\n",
@@ -460,7 +433,7 @@ test "a margin of 0 changes neither kind of report" with scenarios {
 }
 
 test "a margin degrades receivers that are clear without it" with scenarios {
-  with_example(hop_csv([h1, h2, fosse_gate]), () => {
+  with_example(hop_csv([h1, h2, h4]), () => {
     result = run_command("hops.csv patterns --margin 7.50 --worst 1")
     expect result.exit_code == 1
     expect result.stdout == """
@@ -489,7 +462,7 @@ test "a margin degrades receivers that are clear without it" with scenarios {
 
 test "a proposal has the same margin before and after" with scenarios {
   with_example(hop_csv([h1, h2]), () => {
-    result = judge("{header},action\n{fosse_gate},add\n", "--margin 7.5")
+    result = judge("{header},action\n{h4},add\n", "--margin 7.5")
     expect result.exit_code == 1
     expect result.stdout == """
       H4 at Fosse Gate, 7596 MHz: harmed, new, 1.77 dB after
