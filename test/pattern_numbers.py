@@ -1,18 +1,11 @@
 #!/usr/bin/env python3
 """Tries every short word as a pattern's gain, as an angle and as a discrimination, on the Python
 module itself. Each has to be read as the number that it spells, or else make the file malformed."""
-import io
 import itertools
 import math
-import sys
-from contextlib import redirect_stderr
 from decimal import Decimal
-from pathlib import Path
-from unittest import mock
 
-sys.dont_write_bytecode = True
-sys.path.insert(0, str(Path(__file__).resolve().parent.parent / "legacy"))
-from antenna_pattern import AntennaPattern
+from support.legacy_pattern import answer
 
 # The last two are an Arabic-Indic 3 and a full-width 3.
 CHARACTERS = "03.+-eE_,\u0663\uff13"
@@ -37,18 +30,9 @@ def spelled(word):
     return number if math.isfinite(number) else None
 
 
-def answer(contents, question):
-    """Returns the pattern's answer, or its last words."""
-    with redirect_stderr(io.StringIO()) as log:
-        try:
-            return question(AntennaPattern("a.pat", io.BytesIO(contents.encode())))
-        except SystemExit:
-            return log.getvalue()
-
-
 def check(word):
     number = spelled(word)
-    gain = answer(f"GAIN {word}\n", AntennaPattern.boresight_gain)
+    gain = answer(f"GAIN {word}\n", lambda pattern: pattern.boresight_gain())
     at_angle = answer(f"GAIN 0\n0 0\n{word} 7\n180 9\n", lambda pattern: pattern.discrimination([number or 0]))
     at_180 = answer(f"GAIN 0\n0 0\n180 {word}\n", lambda pattern: pattern.discrimination([180]))
     if number is None:
@@ -62,9 +46,8 @@ def check(word):
     assert [gain, at_angle, at_180] == expected, (word, gain, at_angle, at_180)
 
 
-with mock.patch("os._exit", sys.exit):
-    for size in range(1, 6):
-        for characters in itertools.product(CHARACTERS, repeat=size):
-            check("".join(characters))
-    for word in OTHER_WORDS:
-        check(word)
+for size in range(1, 6):
+    for characters in itertools.product(CHARACTERS, repeat=size):
+        check("".join(characters))
+for word in OTHER_WORDS:
+    check(word)

@@ -1,5 +1,5 @@
 #!/bin/sh
-# Tries real links, which are the one way left for a model's name to lead out of the folder.
+# Tries symbolic links, which are the one way left for a model's name to lead out of the folder.
 set -eu
 
 mkdir patterns patterns/maker elsewhere
