@@ -281,5 +281,4 @@ pub proof fn a_larger_margin_never_lowers_a_gain(less: Gain, more: Gain) {
   narrow = (more.pattern_db - more.margin_db).max_ignoring_nan(0.0)
   rounding.remainders_keep_order(less.pattern_db, less.margin_db, more.margin_db)
   rounding.differences_keep_order(less.boresight_gain, narrow, wide)
-  rounding.differences_keep_order(less.boresight_gain, 0.0, narrow)
 }

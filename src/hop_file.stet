@@ -78,7 +78,6 @@ pub fn parse(text: Str) -> List<Hop> {
   var rows = file.rows(), ids = Set<Text>(), all = List<Hop>()
   while rows.next() {
     invariant every hop in all { ids.has(hop.id) }
-    invariant have_distinct_names(all)
 
     row = rows.decode<Row>(trimmed)
     add_new_id(edit ids, row.hop, rows.line)

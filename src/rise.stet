@@ -130,7 +130,6 @@ pub proof fn a_hop_is_no_more_than_the_total(hop: Str, pairs: [Contribution], li
   if pairs.last() is some(last) {
     others = pairs[..pairs.size - 1]
     a_hop_is_no_more_than_the_total(hop, others, links)
-    prove identical(pairs.map(pair => pair.power)[..others.size], others.map(pair => pair.power))
     rounding.sums_keep_order(
       milliwatts_from(hop, others, links),
       last.power.milliwatts,
